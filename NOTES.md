@@ -1,0 +1,22 @@
+# Notes
+
+## Open questions
+- The spec says that lift follows from angle and airspeed, and also that a stall lasts until the
+  hand is flattened, so one angle can give two lifts. The stall is taken to be the one exception:
+  a stalled hand has no lift at all.
+- "Slowing for villages and passing trucks" may mean that the driver slows for trucks, or passes
+  them. The driver does both: slows behind each truck, and then overtakes it through its wake.
+- The spec doesn't say what touching the scenery does. The flight is only pretend, so that object
+  scores nothing, and the trip goes on.
+- "Rows left clear above it" is measured in each column, from the object's outline as it's drawn,
+  and not from its highest point.
+
+## Rules that must always hold
+1. My lift comes from my tilt and the airspeed right now. Nothing else pushes my hand, and a wake
+   only shakes it by changing the airspeed.
+2. Too much tilt stalls my hand, and it stays stalled until I flatten it. Flattening always works.
+3. The driver never changes speed unless a sign or a truck is on my screen.
+4. Each object scores once, by the fewest rows that I left clear above it, and closer is never
+   worth less unless I touch it.
+5. My hand never leaves the window.
+6. The car never moves while I can't see the road.
