@@ -1,0 +1,97 @@
+// The hand as a wing: its tilt, its lift, its stall and how it moves.
+
+// The wrist turns in notches. At 0 the hand is flat, and above that the fingers point up.
+pub const degrees_per_notch = 3
+pub const min_tilt = -3
+pub const max_tilt = 12
+pub const max_safe_tilt = 9
+pub type Tilt = Int where min_tilt <= it <= max_tilt
+
+// In km/h.
+pub type Airspeed = Int where 0 <= it <= 200
+
+// Heights are in fine steps above the horizon, so that a slow climb adds up.
+pub const steps_per_row = 10_000
+pub const max_height = 12 * steps_per_row
+
+// In steps per tick.
+type Climb = Int where -50_000 <= it <= 50_000
+
+// The lift that holds the hand level. Six notches give this much at a village's 50 km/h.
+pub const weight = 15_000
+
+// How fast a hand with no lift ends up falling.
+const fall_per_tick = 1_600
+
+pub type Hand {
+  pub readonly tilt: Tilt,
+  pub readonly is_stalled: Bool,
+  pub readonly height: Int,
+  pub readonly climb: Climb,
+}
+  // The hand never leaves the window.
+  claim 0 <= @height <= max_height
+
+  // Too much tilt is always a stall, and a flat hand never is.
+  claim if @tilt > max_safe_tilt { @is_stalled }
+  claim if @tilt <= 0 { not @is_stalled }
+
+// Starts halfway up, and about level at 90 km/h.
+pub fn Hand.new() -> Hand {
+  Hand { tilt: 2, is_stalled: false, height: max_height / 2, climb: 0 }
+}
+
+pub fn Hand.set_tilt(edit self, tilt: Tilt) {
+  claim @tilt == tilt
+  claim @is_stalled == (tilt > max_safe_tilt or (old @is_stalled and tilt > 0))
+  claim @height == old @height and @climb == old @climb
+
+  @tilt = tilt
+  if tilt > max_safe_tilt { @is_stalled = true }
+  if tilt <= 0 { @is_stalled = false }
+}
+
+pub fn Hand.tilt_up(edit self) {
+  if @tilt < max_tilt { @set_tilt(@tilt + 1) }
+}
+
+pub fn Hand.tilt_down(edit self) {
+  if @tilt > min_tilt { @set_tilt(@tilt - 1) }
+}
+
+pub fn Hand.flatten(edit self) { @set_tilt(0) }
+
+pub fn Hand.lift(self, airspeed: Airspeed) -> Int {
+  claim result == if @is_stalled { 0 } else { @tilt * airspeed * airspeed }
+
+  if @is_stalled { return 0 }
+  @tilt * airspeed.pow(2)
+}
+
+// Returns the hand one tick later. Its climb eases toward the rate at which drag would balance its
+// lift and its weight, and the window's frame stops it at the top and the bottom.
+pub fn Hand.flown(self, airspeed: Airspeed) -> Hand {
+  claim result.tilt == @tilt and result.is_stalled == @is_stalled
+
+  // A hand never starts to rise without enough lift, or to sink with enough.
+  claim if @lift(airspeed) <= weight and @climb <= 0 { result.height <= @height }
+  claim if @lift(airspeed) >= weight and @climb >= 0 { result.height >= @height }
+
+  // A stalled hand that isn't still coasting upward does fall.
+  claim if @is_stalled and @climb <= 0 and @height > 0 { result.height < @height }
+
+  steady_climb = (@lift(airspeed) - weight) * fall_per_tick / weight
+  climb = (4 * @climb + steady_climb) / 5
+  height = @height + climb
+  if height < 0 { return Hand { ..self, height: 0, climb: 0 } }
+  if height > max_height { return Hand { ..self, height: max_height, climb: 0 } }
+  Hand { ..self, height, climb }
+}
+
+// Two hands that are moving alike and get the same lift go on moving alike.
+pub proof fn only_lift_moves_a_hand(a: Hand, a_air: Airspeed, b: Hand, b_air: Airspeed) {
+  require a.height == b.height and a.climb == b.climb and a.lift(a_air) == b.lift(b_air)
+
+  claim a.flown(a_air).height == b.flown(b_air).height
+  claim a.flown(a_air).climb == b.flown(b_air).climb
+}

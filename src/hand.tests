@@ -1,0 +1,50 @@
+fn tilted(tilt: Tilt) -> Hand {
+  var hand = Hand.new()
+  hand.set_tilt(tilt)
+  hand
+}
+
+fn after_ticks(start: Hand, airspeed: Airspeed, ticks: Int) -> Hand {
+  var hand = start
+  for _ in 0..ticks { hand = hand.flown(airspeed) }
+  hand
+}
+
+test "twice the airspeed gives four times the lift" {
+  expect tilted(3).lift(50) == 7_500 and tilted(3).lift(100) == 30_000
+  expect tilted(3).lift(0) == 0 and tilted(-1).lift(100) == -10_000
+}
+
+test "the tilt that holds level in a village climbs on the open road" {
+  start = tilted(6)
+  expect after_ticks(start, 50, 100).height == start.height
+  expect after_ticks(start, 90, 100).height == max_height
+  expect after_ticks(tilted(2), 50, 100).height == 0
+}
+
+test "a stall lasts all the way back down to flat" {
+  var hand = tilted(9)
+  expect not hand.is_stalled
+  hand.tilt_up()
+  while hand.tilt > 0 {
+    expect hand.is_stalled and hand.lift(110) == 0
+    hand.tilt_down()
+  }
+
+  hand.tilt_up()
+  expect not hand.is_stalled and hand.lift(100) == 10_000
+}
+
+test "the wrist stops at both ends" {
+  var hand = Hand.new()
+  for _ in 0..30 { hand.tilt_up() }
+  expect hand.tilt == 12
+  for _ in 0..30 { hand.tilt_down() }
+  expect hand.tilt == -3
+}
+
+test "a hand that has rested on the sill takes off at once" {
+  var hand = after_ticks(tilted(-3), 110, 200)
+  hand.set_tilt(3)
+  expect hand.height == 0 and hand.flown(90).height > 0
+}
