@@ -68,6 +68,17 @@ pub fn Hand.lift(self, airspeed: Airspeed) -> Int {
   @tilt * airspeed.pow(2)
 }
 
+// In columns, from the wrist to the fingertips.
+pub const hand_width = 10
+
+// Returns how many half rows above the horizon the underside is, `x` columns from the wrist. The
+// slope is exaggerated, so that every notch shows.
+pub fn Hand.underside(self, x: Int) -> Int {
+  require 0 <= x < hand_width
+
+  2 * @height / steps_per_row + (x * @tilt + 6).floor_div(12)
+}
+
 // Returns the hand one tick later. Its climb eases toward the rate at which drag would balance its
 // lift and its weight, and the window's frame stops it at the top and the bottom.
 pub fn Hand.flown(self, airspeed: Airspeed) -> Hand {

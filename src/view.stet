@@ -1,6 +1,9 @@
 // What the screen shows, and what each key does.
 import extra/term_ui as ui
+import extra/tui { Frame }
+import ./dashboard
 import ./hand { Hand }
+import ./scene
 import ./trip { Trip, tick_time }
 
 // This runs again after every key or timer, so it changes the state only inside a handler.
@@ -9,8 +12,12 @@ pub fn show(edit trip: Trip) {
   if ui.every("tick", tick_time) { trip.tick() }
   if ui.is_pressed(:char('q')) { ui.quit() }
 
-  ui.label("Tilt {trip.hand.tilt * hand.degrees_per_notch}°")
-  ui.label("Row {trip.hand.height / hand.steps_per_row}")
+  ui.canvas((edit frame) => draw(edit frame, trip))
+}
+
+fn draw(edit frame: Frame, trip: Trip) {
+  scene.paint(trip, frame.columns).put_on(edit frame, 0)
+  dashboard.paint(trip, frame.columns).put_on(edit frame, scene.scene_rows)
 }
 
 fn steer(edit wrist: Hand) {

@@ -17,3 +17,10 @@ test "the keys tilt and flatten the wrist" {
   expect screen_after(each(down, "s", "S")).contains("Tilt 3°")
   expect screen_after("www ").contains("Tilt 0°")
 }
+
+test "the gauges show the lift and the stall" {
+  expect screen_after("").contains("---|-█-------xxx      Lift 108%      Air 90 km/h")
+  expect not screen_after("wwwwwww").contains("STALLED")
+  stalled = screen_after("wwwwwwwwsss")
+  expect stalled.contains("STALLED") and stalled.contains("---|xxxxxx█xxxxx      Lift 0%")
+}
