@@ -1,6 +1,7 @@
 // Paints the door below the window, with its gauges.
 import ./hand { Hand, degrees_per_notch, max_safe_tilt, max_tilt, min_tilt, weight }
 import ./picture { Color, Picture }
+import ./road { Zone, sign_width, window_columns }
 import ./trip { Trip }
 
 pub const dashboard_rows = 3
@@ -9,12 +10,15 @@ pub const trim: Color = 234
 const plain: Color = 252
 const faint: Color = 244
 const good: Color = 114
+const notice: Color = 221
 const alarm: Color = 203
 
 pub fn paint(trip: Trip, columns: Size) -> Picture {
   var door = Picture.new(columns, dashboard_rows, trim)
   if trip.hand.is_stalled {
     door.write(1, 0, "STALLED! Flatten your hand with Space.", alarm)
+  } else if hint(trip) is some(text) {
+    door.write(1, 0, text, notice)
   }
 
   paint_tilt(edit door, trip.hand)
@@ -23,6 +27,22 @@ pub fn paint(trip: Trip, columns: Size) -> Picture {
   door.write(48, 1, "Air {trip.airspeed()} km/h", plain)
   door.write(1, 2, "↑/W tilt up   ↓/S tilt down   Space flatten   Q quit", faint)
   door
+}
+
+table air_to_come(zone: Zone) -> Str {
+  :fields  => "Open road: brisk air. About 6° holds you level."
+  :village => "Village: weak air. Climb early, then about 18° holds you level."
+  :woods   => "Bends: softer air. About 9° holds you level."
+  :highway => "Highway: fierce air. 3° sinks gently, and 6° soars."
+  :home    => "Home: the air is about to run out."
+}
+
+// Spells out the sign that's in view.
+fn hint(trip: Trip) -> Str? {
+  traveled = trip.car.traveled()
+  sign =
+    try trip.road.signs.first_where(sign => -sign_width < sign.column(traveled) < window_columns)
+  air_to_come(sign.zone)
 }
 
 // A scale with a mark for each notch, which shows where flat is and where the stall begins.

@@ -6,11 +6,16 @@ import io
 import screen_io { ScreenIo }
 import terminal
 import extra/term_ui as ui
+import ./route
 import ./trip { Trip }
 import ./view
 
 // Tilt a hand in a car's slipstream, and skim the scenery.
-data Options is cli.Cli {}
+data Options {
+  seed: Int?,  // drive the road with this number, and not a random one
+}
+
+Options is cli.Cli { seed as "--seed N" }
 
 // How long the program has to finish after a signal such as SIGTERM.
 const time_to_stop = 5s
@@ -29,8 +34,8 @@ fn run_on_screen(edit trip: Trip) -> ui.Ending {
 }
 
 fn main() -> u8 {
-  _ = cli.read<Options>("hand-out-the-window") catch e { return cli.report(e) }
-  var trip = Trip.new()
+  options = cli.read<Options>("hand-out-the-window") catch e { return cli.report(e) }
+  var trip = Trip.new(options.seed else route.random_seed())
   ending = run_on_screen(edit trip) catch e {
     return io.report(1, "hand-out-the-window: can't use the terminal: {e}")
   }

@@ -1,12 +1,26 @@
 // One drive, a tick at a time. This module knows nothing about the screen or the clock.
+import ./car { Car, has_cause_in_view }
 import ./hand { Airspeed, Hand }
+import ./road { Road }
+import ./route
 
 pub const tick_time = 40ms
 
-pub type Trip { pub hand: Hand }
+pub type Trip { pub readonly road: Road, pub readonly car: Car, pub hand: Hand }
 
-pub fn Trip.new() -> Trip { Trip { hand: Hand.new() } }
+pub fn Trip.new(seed: Int) -> Trip {
+  Trip { road: route.plan(seed), car: Car.new(), hand: Hand.new() }
+}
 
-pub fn Trip.airspeed(self) -> Airspeed { 90 }
+pub fn Trip.airspeed(self) -> Airspeed { @car.speed }
 
-pub fn Trip.tick(edit self) { @hand = @hand.flown(@airspeed()) }
+pub fn Trip.is_over(self) -> Bool { @car.speed == 0 }
+
+pub fn Trip.tick(edit self) {
+  // The hand flies on the airspeed that the gauge now shows, and nothing else moves it.
+  claim @hand == (old @hand).flown(@airspeed())
+  claim if @car.speed != old @car.speed { has_cause_in_view(@road, @car.traveled()) }
+
+  @car.drive(@road)
+  @hand = @hand.flown(@airspeed())
+}

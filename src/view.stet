@@ -9,7 +9,7 @@ import ./trip { Trip, tick_time }
 // This runs again after every key or timer, so it changes the state only inside a handler.
 pub fn show(edit trip: Trip) {
   steer(edit trip.hand)
-  if ui.every("tick", tick_time) { trip.tick() }
+  if not trip.is_over() and ui.every("tick", tick_time) { trip.tick() }
   if ui.is_pressed(:char('q')) { ui.quit() }
 
   ui.canvas((edit frame) => draw(edit frame, trip))

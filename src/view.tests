@@ -5,7 +5,7 @@ const down = "\x1b[B"
 
 // Returns the text on the screen after these keys are typed.
 fn screen_after(keys: Str) -> Text {
-  var trip = Trip.new(), session = ui.Session.new((80, 24))
+  var trip = Trip.new(1), session = ui.Session.new((80, 24))
   session.send_keys(keys)
   frame = session.render((edit provider) => with ui.View = edit provider { show(edit trip) })
   frame.text()
@@ -23,4 +23,13 @@ test "the gauges show the lift and the stall" {
   expect not screen_after("wwwwwww").contains("STALLED")
   stalled = screen_after("wwwwwwwwsss")
   expect stalled.contains("STALLED") and stalled.contains("---|xxxxxx█xxxxx      Lift 0%")
+}
+
+test "a sign and its hint come into view before the driver slows" {
+  var trip = Trip.new(1), session = ui.Session.new((80, 24))
+  village = trip.road.signs.first_where(sign => sign.zone is :village) else panic("no village")
+  while village.column(trip.car.traveled()) > 60 { trip.tick() }
+  frame = session.render((edit provider) => with ui.View = edit provider { show(edit trip) })
+  expect frame.text().contains("VILLAGE") and frame.text().contains("Village: weak air")
+  expect trip.car.speed >= 70
 }
