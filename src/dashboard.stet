@@ -1,7 +1,7 @@
 // Paints the door below the window, with its gauges.
 import ./hand { Hand, degrees_per_notch, max_safe_tilt, max_tilt, min_tilt, weight }
 import ./picture { Color, Picture }
-import ./road { Zone, sign_width, window_columns }
+import ./road { Zone, sign_width, window_columns, wrist_column }
 import ./trip { Trip }
 
 pub const dashboard_rows = 3
@@ -25,6 +25,7 @@ pub fn paint(trip: Trip, columns: Size) -> Picture {
   lift_percent = trip.hand.lift(trip.airspeed()) * 100 / weight
   door.write(33, 1, "Lift {lift_percent}%", if lift_percent >= 100 { good } else { plain })
   door.write(48, 1, "Air {trip.airspeed()} km/h", plain)
+  door.write(65, 1, "Car {trip.car.speed} km/h", faint)
   door.write(1, 2, "↑/W tilt up   ↓/S tilt down   Space flatten   Q quit", faint)
   door
 }
@@ -34,15 +35,22 @@ table air_to_come(zone: Zone) -> Str {
   :village => "Village: weak air. Climb early, then about 18° holds you level."
   :woods   => "Bends: softer air. About 9° holds you level."
   :highway => "Highway: fierce air. 3° sinks gently, and 6° soars."
+  :trucks  => "Trucks ahead: we'll slow behind one, then pass it through rough air."
   :home    => "Home: the air is about to run out."
 }
 
-// Spells out the sign that's in view.
+// Spells out the sign or the truck that's coming up.
 fn hint(trip: Trip) -> Str? {
   traveled = trip.car.traveled()
-  sign =
-    try trip.road.signs.first_where(sign => -sign_width < sign.column(traveled) < window_columns)
-  air_to_come(sign.zone)
+  for sign in trip.road.signs {
+    if -sign_width < sign.column(traveled) < window_columns { return air_to_come(sign.zone) }
+  }
+
+  if trip.road.trucks.any(truck => wrist_column < truck.column(traveled) < window_columns) {
+    return "Truck! In its wake, a blast (≈) throws you up and a lull (·) drops you."
+  }
+
+  none
 }
 
 // A scale with a mark for each notch, which shows where flat is and where the stall begins.

@@ -9,6 +9,20 @@ pub type Art = List<Text>
 
 table paint(letter: u8) -> Color? {
   'h'  => 216  // skin
+  'w'  => 231  // white
+  'l'  => 252  // light gray
+  'k'  => 16   // black
+  'r'  => 160  // red
+  'c'  => 159  // glass
+  's'  => 246  // steel
+  'd'  => 238  // slate
+  'b'  => 94   // timber
+  'g'  => 22   // dark leaves
+  'G'  => 28   // light leaves
+  'y'  => 220  // straw
+  'o'  => 136  // thatch
+  't'  => 130  // tiles
+  'e'  => 230  // plaster
   else => none
 }
 

@@ -3,16 +3,24 @@ import ./car { Car, has_cause_in_view }
 import ./hand { Airspeed, Hand }
 import ./road { Road }
 import ./route
+import ./scenery { Object }
 
 pub const tick_time = 40ms
 
-pub type Trip { pub readonly road: Road, pub readonly car: Car, pub hand: Hand }
-
-pub fn Trip.new(seed: Int) -> Trip {
-  Trip { road: route.plan(seed), car: Car.new(), hand: Hand.new() }
+pub type Trip {
+  pub readonly road: Road,
+  pub readonly objects: List<Object>,
+  pub readonly car: Car,
+  pub hand: Hand,
 }
 
-pub fn Trip.airspeed(self) -> Airspeed { @car.speed }
+pub fn Trip.new(seed: Int) -> Trip {
+  planned = route.plan(seed)
+  Trip { road: planned.road, objects: planned.objects, car: Car.new(), hand: Hand.new() }
+}
+
+// No gust is as fast as a car that's near a truck, so this is never negative.
+pub fn Trip.airspeed(self) -> Airspeed { @car.speed + @road.gust(@car.traveled()) }
 
 pub fn Trip.is_over(self) -> Bool { @car.speed == 0 }
 

@@ -16,3 +16,33 @@ test "a seed always gives the same road, and seeds differ" {
   expect Trip.new(7).road == Trip.new(7).road
   expect [1, 2, 3].any(seed => Trip.new(seed).road != Trip.new(7).road)
 }
+
+test "the airspeed is the car's speed, except in the three wakes" (seed: Int) {
+  var trip = Trip.new(seed), wakes = 0, was_rough = false
+  while not trip.is_over() {
+    trip.tick()
+    is_rough = trip.airspeed() != trip.car.speed
+    if is_rough {
+      expect trip.road.trucks.any(truck => 14 < truck.column(trip.car.traveled()) <= 42)
+      expect (trip.airspeed() - trip.car.speed).abs() >= 15
+      if not was_rough { wakes += 1 }
+    }
+
+    was_rough = is_rough
+  }
+
+  expect wakes == 3
+}
+
+test "the objects start ahead of the hand, never overlap, and are all behind it at home" (
+  seed: Int,
+) {
+  var trip = Trip.new(seed), free_from = 45
+  for object in trip.objects {
+    expect object.place >= free_from
+    free_from = object.place + object.kind.width()
+  }
+
+  while not trip.is_over() { trip.tick() }
+  expect free_from <= trip.car.traveled() + 14 and trip.objects.size > 50
+}
