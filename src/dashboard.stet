@@ -1,10 +1,11 @@
-// Paints the door below the window, with its gauges.
+// Paints the score above the window, and the door below it with its gauges.
 import ./hand { Hand, degrees_per_notch, max_safe_tilt, max_tilt, min_tilt, weight }
 import ./picture { Color, Picture }
 import ./road { Zone, sign_width, window_columns, wrist_column }
 import ./trip { Trip }
 
-pub const dashboard_rows = 3
+pub const header_rows = 1
+pub const door_rows = 3
 
 pub const trim: Color = 234
 const plain: Color = 252
@@ -13,8 +14,19 @@ const good: Color = 114
 const notice: Color = 221
 const alarm: Color = 203
 
-pub fn paint(trip: Trip, columns: Size) -> Picture {
-  var door = Picture.new(columns, dashboard_rows, trim)
+const progress_width = 30
+
+pub fn paint_header(trip: Trip, columns: Size) -> Picture {
+  var header = Picture.new(columns, header_rows, trim)
+  header.write(1, 0, "Score {trip.card.total().with_commas()}", notice)
+  done = progress_width * trip.card.passed_count() / trip.card.targets.size
+  header.write(43, 0, "{"━".repeat(done)}●", good)
+  header.write(44 + done, 0, "{"─".repeat(progress_width - done)} Home", faint)
+  header
+}
+
+pub fn paint_door(trip: Trip, columns: Size) -> Picture {
+  var door = Picture.new(columns, door_rows, trim)
   if trip.hand.is_stalled {
     door.write(1, 0, "STALLED! Flatten your hand with Space.", alarm)
   } else if hint(trip) is some(text) {

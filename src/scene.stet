@@ -3,6 +3,8 @@ import ./car
 import ./hand { Hand, hand_width }
 import ./picture { Art, Color, Picture }
 import ./road { Sign, Truck, Zone, sign_width, wake_width, wrist_column }
+import ./scenery { Object }
+import ./score { Target }
 import ./trip { Trip }
 
 // From the top: the sky, the verge and the next lane.
@@ -53,15 +55,11 @@ pub fn paint(trip: Trip, columns: Size) -> Picture {
     scene.stamp(truck.column(traveled), 2 * scene_rows - 2, truck_art)
   }
 
-  for object in trip.objects {
-    left = object.place - traveled
-    if -object.kind.width() < left < columns {
-      scene.stamp(left, above_horizon(0), object.kind.art())
-    }
-  }
+  for target in trip.card.targets { paint_object(edit scene, target.object, traveled) }
 
   paint_arm(edit scene, trip.hand)
   paint_hand(edit scene, trip.hand)
+  for target in trip.card.targets { paint_mark(edit scene, target, traveled) }
   scene
 }
 
@@ -124,6 +122,28 @@ fn paint_wake(edit scene: Picture, truck: Truck, traveled: Int, ticks: Int) {
       if (row + 2 * x + ticks / 4) % spacing == 0 { scene.write(left + x, row, mark, foam) }
     }
   }
+}
+
+fn paint_object(edit scene: Picture, object: Object, traveled: Int) {
+  left = object.place - traveled
+  if -object.kind.width() < left < scene.columns {
+    scene.stamp(left, above_horizon(0), object.kind.art())
+  }
+}
+
+// Once an object is scored, its points ride along above it. A touch shows at once.
+fn paint_mark(edit scene: Picture, target: Target, traveled: Int) {
+  (text, ink, backdrop): (Text, Color, Color) = match target.mark {
+    :passing(rows) | :scored(rows) if rows < 0 => (" bump ", white, 160)
+    :scored(0) => (" +{target.mark.points()}! ", 16, 220)
+    :scored(_) if target.mark.points() > 0 => (" +{target.mark.points()} ", 16, white)
+    :scored(_) => (" far ", white, 244)
+    :ahead | :passing(_) => return
+  }
+
+  kind = target.object.kind
+  left = target.object.place - traveled + (kind.width() - text.size) / 2
+  scene.label(left, sky_rows - 1 - kind.art().size.ceil_div(2), text, ink, backdrop)
 }
 
 // The arm reaches up from the left end of the horizon, so it hides no sign, and nothing that's

@@ -48,3 +48,55 @@ test "the speed changes only after a sign or a truck has been in the window for 
 
   expect changes > 400
 }
+
+// Returns the rows of the sky that have something in them, for each of the hand's columns.
+fn filled_rows(picture: Picture) -> List<List<Int>> {
+  lines = picture.lines().map(line => line.char_list())
+  List.filled_by(
+    10,
+    x => List.filled_by(scene_rows, row => row).filter(row => lines[row][14 + x] != ' '),
+  )
+}
+
+// Paints the hand and the object apart, and counts the blank rows between them, as a player would.
+fn blank_rows_between(flier: Hand, object: Object, traveled: Int) -> Int? {
+  var hand_picture = Picture.new(24, scene_rows, grass)
+  var object_picture = Picture.new(24, scene_rows, grass)
+  paint_hand(edit hand_picture, flier)
+  paint_object(edit object_picture, object, traveled)
+  var counts = List<Int>()
+  hand_rows = filled_rows(hand_picture)
+  for x, object_rows in filled_rows(object_picture) {
+    // Fingertips can be hidden above the window's frame.
+    if object_rows.first() is some(top) { counts.push(top - (hand_rows[x].last() else -1) - 1) }
+  }
+
+  counts.min()
+}
+
+// A wobbly flight, whose tilt is taken from `wobble` to stay near the middle of the sky.
+test "the score is what a player would count on the screen" (seed: Int, wobble: [u8; 16]) {
+  set_time_limit(120s)
+  var trip = Trip.new(seed), fewest = Map<Int, Int>()
+  while trip.car.traveled() < 400 {
+    swing = Int(wobble[trip.car.ticks / 20 % 16]) % 4
+    trip.hand.set_tilt(if trip.hand.underside(0) < 10 { 2 + swing } else { 2 - swing })
+    trip.tick()
+    for i, target in trip.card.targets {
+      if not (0 < target.object.place - trip.car.traveled() + 10 < 40) { continue }
+      rows = blank_rows_between(trip.hand, target.object, trip.car.traveled()) else continue
+      fewest[i] = min(rows, fewest.get(i) else rows)
+    }
+  }
+
+  var total = 0, passed = 0
+  for i, target in trip.card.targets {
+    if target.object.place + target.object.kind.width() > 400 + 14 { continue }
+    rows = fewest.get(i) else panic("the hand was never seen over it")
+    total += [100, 50, 25, 10].get(rows) else 0
+    passed += 1
+    expect target.mark is :scored(scored) and min(scored, 4) == min(rows, 4)
+  }
+
+  expect trip.card.total() == total and passed > 10
+}

@@ -3,20 +3,25 @@ import ./car { Car, has_cause_in_view }
 import ./hand { Airspeed, Hand }
 import ./road { Road }
 import ./route
-import ./scenery { Object }
+import ./score { Scorecard, is_one_tick_on }
 
 pub const tick_time = 40ms
 
 pub type Trip {
   pub readonly road: Road,
-  pub readonly objects: List<Object>,
+  pub readonly card: Scorecard,
   pub readonly car: Car,
   pub hand: Hand,
 }
 
 pub fn Trip.new(seed: Int) -> Trip {
   planned = route.plan(seed)
-  Trip { road: planned.road, objects: planned.objects, car: Car.new(), hand: Hand.new() }
+  Trip {
+    road: planned.road,
+    card: Scorecard.new(planned.objects),
+    car: Car.new(),
+    hand: Hand.new(),
+  }
 }
 
 // No gust is as fast as a car that's near a truck, so this is never negative.
@@ -28,7 +33,9 @@ pub fn Trip.tick(edit self) {
   // The hand flies on the airspeed that the gauge now shows, and nothing else moves it.
   claim @hand == (old @hand).flown(@airspeed())
   claim if @car.speed != old @car.speed { has_cause_in_view(@road, @car.traveled()) }
+  claim is_one_tick_on(old @card.targets, @card.targets, @hand, @car.traveled())
 
   @car.drive(@road)
   @hand = @hand.flown(@airspeed())
+  @card.observe(@hand, @car.traveled())
 }

@@ -38,11 +38,12 @@ test "the objects start ahead of the hand, never overlap, and are all behind it 
   seed: Int,
 ) {
   var trip = Trip.new(seed), free_from = 45
-  for object in trip.objects {
+  for object in trip.card.targets.map(target => target.object) {
     expect object.place >= free_from
     free_from = object.place + object.kind.width()
   }
 
   while not trip.is_over() { trip.tick() }
-  expect free_from <= trip.car.traveled() + 14 and trip.objects.size > 50
+  expect free_from <= trip.car.traveled() + 14 and trip.card.targets.size > 50
+  expect trip.card.targets.all(target => target.mark is :scored(_))
 }

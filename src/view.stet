@@ -16,8 +16,10 @@ pub fn show(edit trip: Trip) {
 }
 
 fn draw(edit frame: Frame, trip: Trip) {
-  scene.paint(trip, frame.columns).put_on(edit frame, 0)
-  dashboard.paint(trip, frame.columns).put_on(edit frame, scene.scene_rows)
+  dashboard.paint_header(trip, frame.columns).put_on(edit frame, 0)
+  scene.paint(trip, frame.columns).put_on(edit frame, dashboard.header_rows)
+  dashboard.paint_door(trip, frame.columns)
+    .put_on(edit frame, dashboard.header_rows + scene.scene_rows)
 }
 
 fn steer(edit wrist: Hand) {

@@ -33,3 +33,11 @@ test "a sign and its hint come into view before the driver slows" {
   expect frame.text().contains("VILLAGE") and frame.text().contains("Village: weak air")
   expect trip.car.speed >= 70
 }
+
+test "points show beside their object and in the score" {
+  var trip = Trip.new(1), session = ui.Session.new((80, 24))
+  while trip.card.total() == 0 { trip.tick() }
+  frame = session.render((edit provider) => with ui.View = edit provider { show(edit trip) })
+  expect frame.text().contains("Score {trip.card.total()} ")
+  expect frame.text().contains(" +{trip.card.total()}")
+}

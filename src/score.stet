@@ -1,0 +1,104 @@
+// How closely the hand passes each object, and what that's worth.
+import ./hand { Hand, hand_width }
+import ./road { wrist_column }
+import ./scenery { Object }
+
+pub const best_points = 100
+
+// A negative number of rows means that the hand touched the object.
+pub table points(rows_clear: Int) -> Size {
+  0    => best_points
+  1    => 50
+  2    => 25
+  3    => 10
+  else => 0
+}
+
+pub proof fn closer_is_never_worth_less(near: Int, far: Int) {
+  require 0 <= near <= far
+
+  claim points(near) >= points(far)
+}
+
+// Returns the rows that are clear between the object and column `x` of the hand, or none if that
+// column isn't over the object.
+pub fn rows_clear_at(object: Object, flier: Hand, traveled: Int, x: Int) -> Int? {
+  object_rows = try object.kind.rows_at(traveled + wrist_column + x - object.place)
+  flier.underside(x).floor_div(2) - object_rows
+}
+
+// Returns the fewest rows that are clear under any part of the hand, or none if no part is over the
+// object.
+pub fn rows_clear(object: Object, flier: Hand, traveled: Int) -> Int? {
+  var fewest: Int? = none
+  for x in 0..hand_width {
+    rows = rows_clear_at(object, flier, traveled, x) else continue
+    fewest = min(rows, fewest else rows)
+  }
+
+  fewest
+}
+
+// `passing` and `scored` hold the fewest rows that have been left clear.
+pub type Mark = ahead | passing(Int) | scored(Int)
+
+// Returns the mark after a tick in which `clear` rows are clear, or the hand isn't over the object.
+pub fn Mark.after(self, clear: Int?) -> Mark {
+  // A score is final, and is only given once the hand has been over the object and has left it.
+  claim if self is :scored(_) { result == self }
+  claim if self is :ahead { result.points() == 0 }
+  claim if self is :passing(fewest) and clear is none { result == :scored(fewest) }
+
+  // Until then, it keeps the smallest number that it has seen.
+  claim if self is :ahead and clear is some(rows) { result == :passing(rows) }
+  claim if self is :passing(fewest) and clear is some(rows) {
+    result is :passing(kept)
+      and kept <= fewest
+      and kept <= rows
+      and (kept == fewest or kept == rows)
+  }
+
+  match (self, clear) {
+    (:ahead, some(rows)) => :passing(rows)
+    (:passing(fewest), some(rows)) => :passing(min(fewest, rows))
+    (:passing(fewest), none) => :scored(fewest)
+    (:ahead, none) | (:scored(_), _) => self
+  }
+}
+
+pub fn Mark.points(self) -> Size {
+  claim result <= best_points
+
+  if self is :scored(fewest) { points(fewest) } else { 0 }
+}
+
+pub data Target { object: Object, mark: Mark = :ahead }
+
+pub type Scorecard { pub readonly targets: List<Target> }
+
+pub fn Scorecard.new(objects: [Object]) -> Scorecard {
+  Scorecard { targets: objects.map(object => Target { object }) }
+}
+
+// There's no running total, so no object can be added to it twice.
+pub fn Scorecard.total(self) -> Int { @targets.sum(target => target.mark.points()) }
+
+pub fn Scorecard.passed_count(self) -> Int { @targets.count(target => target.mark is :scored(_)) }
+
+pub fn Scorecard.best_possible(self) -> Int { best_points * @targets.size }
+
+// Each target is the same object as before, and has seen the hand once more, at this place.
+pub spec fn is_one_tick_on(before: [Target], after: [Target], flier: Hand, traveled: Int) -> Bool {
+  after.size == before.size and every i in 0..before.size {
+    after[i].object == before[i].object
+      and after[i].mark == before[i].mark.after(rows_clear(before[i].object, flier, traveled))
+  }
+}
+
+pub fn Scorecard.observe(edit self, flier: Hand, traveled: Int) {
+  claim is_one_tick_on(old @targets, @targets, flier, traveled)
+
+  for edit target in @targets {
+    target.mark = target.mark.after(rows_clear(target.object, flier, traveled))
+  }
+}
