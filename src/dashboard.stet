@@ -25,8 +25,8 @@ pub fn paint_header(trip: Trip, columns: Size) -> Picture {
   header
 }
 
-pub fn paint_door(trip: Trip, columns: Size) -> Picture {
-  var door = Picture.new(columns, door_rows, trim)
+pub fn paint_door(trip: Trip, columns: Size, rows: Size) -> Picture {
+  var door = Picture.new(columns, rows, trim)
   if trip.hand.is_stalled {
     door.write(1, 0, "STALLED! Flatten your hand with Space.", alarm)
   } else if hint(trip) is some(text) {
@@ -38,7 +38,7 @@ pub fn paint_door(trip: Trip, columns: Size) -> Picture {
   door.write(33, 1, "Lift {lift_percent}%", if lift_percent >= 100 { good } else { plain })
   door.write(48, 1, "Air {trip.airspeed()} km/h", plain)
   door.write(65, 1, "Car {trip.car.speed} km/h", faint)
-  door.write(1, 2, "↑/W tilt up   ↓/S tilt down   Space flatten   Q quit", faint)
+  door.write(1, 2, "↑/W tilt up   ↓/S tilt down   Space flatten   P pause   Q quit", faint)
   door
 }
 

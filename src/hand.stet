@@ -51,15 +51,17 @@ pub fn Hand.set_tilt(edit self, tilt: Tilt) {
   if tilt <= 0 { @is_stalled = false }
 }
 
-pub fn Hand.tilt_up(edit self) {
-  if @tilt < max_tilt { @set_tilt(@tilt + 1) }
-}
+pub type Move = tilt_up | tilt_down | flatten
 
-pub fn Hand.tilt_down(edit self) {
-  if @tilt > min_tilt { @set_tilt(@tilt - 1) }
-}
+pub fn Hand.steer(edit self, move: Move) {
+  claim if move is :flatten { @tilt == 0 and not @is_stalled }
 
-pub fn Hand.flatten(edit self) { @set_tilt(0) }
+  match move {
+    :tilt_up => if @tilt < max_tilt { @set_tilt(@tilt + 1) }
+    :tilt_down => if @tilt > min_tilt { @set_tilt(@tilt - 1) }
+    :flatten => @set_tilt(0)
+  }
+}
 
 pub fn Hand.lift(self, airspeed: Airspeed) -> Int {
   claim result == if @is_stalled { 0 } else { @tilt * airspeed * airspeed }

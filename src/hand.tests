@@ -25,21 +25,21 @@ test "the tilt that holds level in a village climbs on the open road" {
 test "a stall lasts all the way back down to flat" {
   var hand = tilted(9)
   expect not hand.is_stalled
-  hand.tilt_up()
+  hand.steer(:tilt_up)
   while hand.tilt > 0 {
     expect hand.is_stalled and hand.lift(110) == 0
-    hand.tilt_down()
+    hand.steer(:tilt_down)
   }
 
-  hand.tilt_up()
+  hand.steer(:tilt_up)
   expect not hand.is_stalled and hand.lift(100) == 10_000
 }
 
 test "the wrist stops at both ends" {
   var hand = Hand.new()
-  for _ in 0..30 { hand.tilt_up() }
+  for _ in 0..30 { hand.steer(:tilt_up) }
   expect hand.tilt == 12
-  for _ in 0..30 { hand.tilt_down() }
+  for _ in 0..30 { hand.steer(:tilt_down) }
   expect hand.tilt == -3
 }
 

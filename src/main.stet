@@ -6,8 +6,8 @@ import io
 import screen_io { ScreenIo }
 import terminal
 import extra/term_ui as ui
+import ./app { App }
 import ./route
-import ./trip { Trip }
 import ./view
 
 // Tilt a hand in a car's slipstream, and skim the scenery.
@@ -21,10 +21,11 @@ Options is cli.Cli { seed as "--seed N" }
 const time_to_stop = 5s
 
 // Takes over the terminal, runs the view until it ends, and then puts the terminal back.
-fn run_on_screen(edit trip: Trip) -> ui.Ending {
+fn run_on_screen(edit game: App) -> ui.Ending {
   (ending, received) = terminal.full_screen(time_to_stop, screen => with ScreenIo = screen.io() {
-    ui.run(edit trip, (edit draft, edit provider) => with ui.View = edit provider {
-      view.show(edit draft)
+    options = ui.Options { uses_mouse: false }
+    ui.run(edit game, options, (edit draft, edit provider) => with ui.View = edit provider {
+      view.show(edit draft, ScreenIo.size())
     })
   })
 
@@ -35,8 +36,8 @@ fn run_on_screen(edit trip: Trip) -> ui.Ending {
 
 fn main() -> u8 {
   options = cli.read<Options>("hand-out-the-window") catch e { return cli.report(e) }
-  var trip = Trip.new(options.seed else route.random_seed())
-  ending = run_on_screen(edit trip) catch e {
+  var game = App.new(options.seed else route.random_seed())
+  ending = run_on_screen(edit game) catch e {
     return io.report(1, "hand-out-the-window: can't use the terminal: {e}")
   }
 

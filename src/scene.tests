@@ -80,7 +80,11 @@ test "the score is what a player would count on the screen" (seed: Int, wobble: 
   var trip = Trip.new(seed), fewest = Map<Int, Int>()
   while trip.car.traveled() < 400 {
     swing = Int(wobble[trip.car.ticks / 20 % 16]) % 4
-    trip.hand.set_tilt(if trip.hand.underside(0) < 10 { 2 + swing } else { 2 - swing })
+    tilt = if trip.hand.underside(0) < 10 { 2 + swing } else { 2 - swing }
+    while trip.hand.tilt != tilt {
+      trip.steer(if trip.hand.tilt < tilt { :tilt_up } else { :tilt_down })
+    }
+
     trip.tick()
     for i, target in trip.card.targets {
       if not (0 < target.object.place - trip.car.traveled() + 10 < 40) { continue }

@@ -1,6 +1,6 @@
 // One drive, a tick at a time. This module knows nothing about the screen or the clock.
 import ./car { Car, has_cause_in_view }
-import ./hand { Airspeed, Hand }
+import ./hand { Airspeed, Hand, Move }
 import ./road { Road }
 import ./route
 import ./score { Scorecard, is_one_tick_on }
@@ -11,7 +11,7 @@ pub type Trip {
   pub readonly road: Road,
   pub readonly card: Scorecard,
   pub readonly car: Car,
-  pub hand: Hand,
+  pub readonly hand: Hand,
 }
 
 pub fn Trip.new(seed: Int) -> Trip {
@@ -28,6 +28,8 @@ pub fn Trip.new(seed: Int) -> Trip {
 pub fn Trip.airspeed(self) -> Airspeed { @car.speed + @road.gust(@car.traveled()) }
 
 pub fn Trip.is_over(self) -> Bool { @car.speed == 0 }
+
+pub fn Trip.steer(edit self, move: Move) { @hand.steer(move) }
 
 pub fn Trip.tick(edit self) {
   // The hand flies on the airspeed that the gauge now shows, and nothing else moves it.

@@ -1,34 +1,74 @@
 // What the screen shows, and what each key does.
 import extra/term_ui as ui
 import extra/tui { Frame }
-import ./dashboard
-import ./hand { Hand }
-import ./scene
-import ./trip { Trip, tick_time }
+import ./app { App }
+import ./cards
+import ./dashboard { door_rows, header_rows }
+import ./picture { Picture }
+import ./road { window_columns }
+import ./route
+import ./scene { scene_rows }
+import ./trip { tick_time }
+
+const screen_rows = header_rows + scene_rows + door_rows
 
 // This runs again after every key or timer, so it changes the state only inside a handler.
-pub fn show(edit trip: Trip) {
-  steer(edit trip.hand)
-  if not trip.is_over() and ui.every("tick", tick_time) { trip.tick() }
-  if ui.is_pressed(:char('q')) { ui.quit() }
+//
+// The terminal's size is passed in because `ui.with_size` gives the last frame's, which would let a
+// tick through just after the terminal shrinks.
+pub fn show(edit game: App, size: (Int, Int)) {
+  (columns, rows) = size
+  has_room = columns >= window_columns and rows >= screen_rows
+  handle_keys(edit game)
+  if game.phase is :driving and ui.every("tick", tick_time) { game.tick(has_room) }
 
-  ui.canvas((edit frame) => draw(edit frame, trip))
+  if has_room {
+    ui.canvas((edit frame) => draw(edit frame, game))
+  } else {
+    ui.text("Make the terminal at least {window_columns} by {screen_rows}, or press Q to quit.")
+  }
 }
 
-fn draw(edit frame: Frame, trip: Trip) {
-  dashboard.paint_header(trip, frame.columns).put_on(edit frame, 0)
-  scene.paint(trip, frame.columns).put_on(edit frame, dashboard.header_rows)
-  dashboard.paint_door(trip, frame.columns)
-    .put_on(edit frame, dashboard.header_rows + scene.scene_rows)
-}
-
-fn steer(edit wrist: Hand) {
-  if ui.is_pressed(:up) or is_letter_pressed('w') { wrist.tilt_up() }
-  if ui.is_pressed(:down) or is_letter_pressed('s') { wrist.tilt_down() }
-  if ui.is_pressed(:char(' ')) { wrist.flatten() }
+fn handle_keys(edit game: App) {
+  if is_letter_pressed('q') { ui.quit() }
+  match game.phase {
+    :title | :paused => {
+      if ui.is_pressed(:char(' ')) or ui.is_pressed(:enter) or is_letter_pressed('p') {
+        game.resume()
+      }
+    }
+    :driving => {
+      if ui.is_pressed(:up) or is_letter_pressed('w') { game.steer(:tilt_up) }
+      if ui.is_pressed(:down) or is_letter_pressed('s') { game.steer(:tilt_down) }
+      if ui.is_pressed(:char(' ')) { game.steer(:flatten) }
+      if is_letter_pressed('p') { game.pause() }
+    }
+    // Space does nothing here, so that a last try at flying can't dismiss the results.
+    :arrived => {
+      if ui.is_pressed(:enter) { game.start_trip(route.random_seed()) }
+      if is_letter_pressed('r') { game.start_trip(game.seed) }
+    }
+  }
 }
 
 // Caps Lock makes no difference.
 fn is_letter_pressed(letter: Char) -> Bool {
   ui.is_pressed(:char(letter)) or ui.is_pressed(:char(letter.upper_ascii()))
+}
+
+// The window is as wide as the terminal. Spare rows become more of the car, above and below.
+fn draw(edit frame: Frame, game: App) {
+  // The terminal can shrink between `show` measuring it and this call. A redraw follows.
+  if frame.rows < screen_rows { return }
+
+  top = (frame.rows - screen_rows) / 2
+  Picture.new(frame.columns, top, dashboard.trim).put_on(edit frame, 0)
+  dashboard.paint_header(game.trip, frame.columns).put_on(edit frame, top)
+
+  var window = scene.paint(game.trip, frame.columns)
+  cards.paint(edit window, game)
+  window.put_on(edit frame, top + header_rows)
+
+  door_top = top + header_rows + scene_rows
+  dashboard.paint_door(game.trip, frame.columns, frame.rows - door_top).put_on(edit frame, door_top)
 }

@@ -3,12 +3,43 @@
 const up = "\x1b[A"
 const down = "\x1b[B"
 
-// Returns the text on the screen after these keys are typed.
+type Player { game: App, session: ui.Session, size: (Int, Int) }
+
+// At the title of road 1.
+fn Player.new(size: (Int, Int) = (80, 24)) -> Player {
+  var player = Player { game: App.new(1), session: ui.Session.new(size), size }
+  _ = player.screen()
+  player
+}
+
+fn Player.screen(edit self) -> Text {
+  edit game = @game
+  size = @size
+  @session.render((edit provider) => with ui.View = edit provider { show(edit game, size) }).text()
+}
+
+// Returns the screen after these keys.
+fn Player.press(edit self, keys: Str) -> Text {
+  @session.send_keys(keys)
+  @screen()
+}
+
+fn Player.resize(edit self, size: (Int, Int)) {
+  @size = size
+  @session.resize(size)
+}
+
+fn Player.wait(edit self, ticks: Int) {
+  for _ in 0..ticks {
+    @session.advance(40ms)
+    _ = @screen()
+  }
+}
+
+// Returns the screen after setting off and typing these keys.
 fn screen_after(keys: Str) -> Text {
-  var trip = Trip.new(1), session = ui.Session.new((80, 24))
-  session.send_keys(keys)
-  frame = session.render((edit provider) => with ui.View = edit provider { show(edit trip) })
-  frame.text()
+  var player = Player()
+  player.press(" {keys}")
 }
 
 test "the keys tilt and flatten the wrist" {
@@ -26,18 +57,77 @@ test "the gauges show the lift and the stall" {
 }
 
 test "a sign and its hint come into view before the driver slows" {
-  var trip = Trip.new(1), session = ui.Session.new((80, 24))
-  village = trip.road.signs.first_where(sign => sign.zone is :village) else panic("no village")
-  while village.column(trip.car.traveled()) > 60 { trip.tick() }
-  frame = session.render((edit provider) => with ui.View = edit provider { show(edit trip) })
-  expect frame.text().contains("VILLAGE") and frame.text().contains("Village: weak air")
-  expect trip.car.speed >= 70
+  var player = Player()
+  player.game.resume()
+  signs = copy player.game.trip.road.signs
+  village = signs.first_where(sign => sign.zone is :village) else panic("no village")
+  while village.column(player.game.trip.car.traveled()) > 60 { player.game.tick(true) }
+  expect player.screen().contains("VILLAGE") and player.screen().contains("Village: weak air")
+  expect player.game.trip.car.speed >= 70
 }
 
 test "points show beside their object and in the score" {
-  var trip = Trip.new(1), session = ui.Session.new((80, 24))
-  while trip.card.total() == 0 { trip.tick() }
-  frame = session.render((edit provider) => with ui.View = edit provider { show(edit trip) })
-  expect frame.text().contains("Score {trip.card.total()} ")
-  expect frame.text().contains(" +{trip.card.total()}")
+  var player = Player()
+  player.game.resume()
+  while player.game.trip.card.total() == 0 { player.game.tick(true) }
+  total = player.game.trip.card.total()
+  expect player.screen().contains("Score {total} ") and player.screen().contains(" +{total}")
+}
+
+test "nothing moves on the title or in a pause, not even the wrist" {
+  var player = Player()
+  expect player.press("w").contains("HAND OUT THE WINDOW")
+  player.wait(5)
+  expect player.game.trip == App.new(1).trip
+
+  _ = player.press(each(" ", "\r"))
+  player.wait(5)
+  expect player.press("pw").contains("PAUSED")
+  player.wait(5)
+  expect player.game.trip.car.ticks == 5 and player.game.trip.hand.tilt == 2
+
+  expect not player.press("p").contains("PAUSED")
+  player.wait(5)
+  expect player.game.trip.car.ticks == 10
+}
+
+test "shrinking the terminal pauses the trip until the player is ready" {
+  var player = Player()
+  _ = player.press(" ")
+  player.resize(each((79, 24), (80, 23)))
+  player.wait(5)
+  expect player.press(" ").contains("at least 80 by 24")
+  player.wait(5)
+  player.resize((80, 24))
+  player.wait(5)
+  expect player.screen().contains("PAUSED") and player.game.trip.car.ticks == 0
+}
+
+test "any size of terminal can be drawn on" {
+  (columns, rows) = (each(0, 1, 80, 81, 300), each(0, 1, 24, 25, 90))
+  var player = Player((columns, rows))
+  _ = player.press(" ")
+  player.wait(2)
+  expect player.screen().contains("Tilt 6°") == (columns >= 80 and rows >= 24)
+}
+
+test "home shows the results, and another trip keeps only the best score" {
+  var player = Player()
+  player.game.resume()
+  while player.game.phase is :driving { player.game.tick(true) }
+  total = player.game.trip.card.total()
+  results = player.press(" w")
+  expect total > 0 and results.contains("You scored {total.with_commas()} of")
+  expect results.contains("on road 1.") and results.contains("wet sock")
+
+  key = each("r", "\r")
+  expect player.press(key).contains("Score 0 ")
+  expect player.game.phase is :driving and player.game.best_score == total
+  expect (player.game.trip == App.new(1).trip) == (key == "r")
+
+  // This trip is spent diving, so it scores nothing.
+  _ = player.press("sssss")
+  while player.game.phase is :driving { player.game.tick(true) }
+  expect player.screen().contains("You scored 0 of")
+  expect player.screen().contains("Your best so far is {total.with_commas()}.")
 }

@@ -28,9 +28,15 @@ fn main() {
   :started(child) = exec.start(program, options) else panic("it didn't start")
   terminal = Exec.stream(child, :input) else panic("it has no terminal")
   var screen = tui.Pane.new(80, 24, 0)
-  wait_for(terminal, edit screen, "Tilt 6°")
+  wait_for(terminal, edit screen, "HAND OUT THE WINDOW")
+  terminal.add(" ".bytes)
   terminal.add("w".bytes)
   wait_for(terminal, edit screen, "Tilt 9°")
+
+  // With that much tilt the hand climbs far above the first objects, if the clock is running.
+  wait_for(terminal, edit screen, " far ")
+  terminal.add("wwwwwww".bytes)
+  wait_for(terminal, edit screen, "STALLED")
   terminal.add("q".bytes)
 
   // Read to the end, since it can't end while the terminal's buffer is full.
