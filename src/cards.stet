@@ -55,9 +55,9 @@ fn rank(card: Scorecard) -> Str { rank_for_percent(100 * card.total() / card.bes
 
 table rank_for_percent(percent: Int) -> Str {
   0..=19  => "You flew like a wet sock."
-  20..=34 => "You flew like a hen."
-  35..=49 => "You flew like a paper plane."
-  50..=64 => "You flew like a crop duster."
+  20..=39 => "You flew like a hen."
+  40..=59 => "You flew like a paper plane."
+  60..=74 => "You flew like a crop duster."
   else    => "You flew like a swallow."
 }
 
