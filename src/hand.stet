@@ -54,6 +54,7 @@ pub fn Hand.set_tilt(edit self, tilt: Tilt) {
 pub type Move = tilt_up | tilt_down | flatten
 
 pub fn Hand.steer(edit self, move: Move) {
+  claim @is_stalled == (@tilt > max_safe_tilt or (old @is_stalled and @tilt > 0))
   claim if move is :flatten { @tilt == 0 and not @is_stalled }
 
   match move {

@@ -30,6 +30,15 @@ pub fn rows_clear_at(object: Object, flier: Hand, traveled: Int, x: Int) -> Int?
 // Returns the fewest rows that are clear under any part of the hand, or none if no part is over the
 // object.
 pub fn rows_clear(object: Object, flier: Hand, traveled: Int) -> Int? {
+  claim every x in 0..hand_width {
+    if rows_clear_at(object, flier, traveled, x) is some(rows) {
+      result is some(fewest) and fewest <= rows
+    }
+  }
+
+  claim result is none
+    or any x in 0..hand_width { result == rows_clear_at(object, flier, traveled, x) }
+
   var fewest: Int? = none
   for x in 0..hand_width {
     rows = rows_clear_at(object, flier, traveled, x) else continue
