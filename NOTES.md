@@ -18,5 +18,17 @@
 3. The driver never changes speed unless a sign or a truck is on my screen.
 4. Each object scores once, by the fewest rows that I left clear above it, and closer is never
    worth less unless I touch it.
-5. My hand never leaves the window.
+5. My hand can't fly out of the top of the window, or fall out of the bottom.
 6. The car never moves while I can't see the road.
+
+## Other rules
+- Only the hand counts, from wrist to fingertips, and not the arm. It's measured once in each tick,
+  25 times a second.
+- The wrist turns from -9° to 36°, and stops 12 rows up. Raised fingers can go behind the top of
+  the window.
+- Clouds, hills, signs and trucks can't be touched, and don't score.
+- Every road has three villages and three trucks. The driver slows to 65 km/h behind a truck, and
+  overtakes at 105 whatever the limit.
+- A wider terminal shows more of the road ahead, and the driver behaves the same. One that's too
+  small pauses the trip, and the player has to resume it.
+- The best score counts only finished trips, and isn't saved.

@@ -29,7 +29,7 @@ pub type Hand {
   pub readonly height: Int,
   pub readonly climb: Climb,
 }
-  // The hand never leaves the window.
+  // The wrist never leaves the window.
   claim 0 <= @height <= max_height
 
   // Too much tilt is always a stall, and a flat hand never is.

@@ -1,6 +1,6 @@
 // hand-out-the-window
 //
-// Shows a screen on the terminal until the user quits.
+// Takes over the terminal, and runs the game until the player quits.
 import cli
 import io
 import screen_io { ScreenIo }
