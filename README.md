@@ -32,7 +32,7 @@ Each object scores once, when you've passed it, by the fewest rows that you left
   airspeed, two hands with the same motion and lift move alike, and keys don't move the hand up or
   down by themselves.
 - The hand stalls exactly when it's tilted past 27°, and recovers exactly when it's brought to flat
-  or below. Once a stalled hand has stopped rising, it falls.
+  or below. Once a stalled hand has stopped rising, it falls until it reaches the horizon.
 - The wrist stays between the horizon and the top of its range, 12 rows up.
 - The car's speed changes only while a sign or a truck is placed within the window's first 80
   columns. That they're really painted there, and for a second beforehand, is only tested.

@@ -39,6 +39,10 @@ pub fn rows_clear(object: Object, flier: Hand, traveled: Int) -> Int? {
   claim result is none
     or any x in 0..hand_width { result == rows_clear_at(object, flier, traveled, x) }
 
+  // Nearly every object is nowhere near the hand.
+  distance = object.place - traveled - wrist_column
+  if not (-object.kind.width() < distance < hand_width) { return none }
+
   var fewest: Int? = none
   for x in 0..hand_width {
     rows = rows_clear_at(object, flier, traveled, x) else continue
