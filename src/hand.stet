@@ -53,9 +53,19 @@ pub fn Hand.set_tilt(edit self, tilt: Tilt) {
 
 pub type Move = tilt_up | tilt_down | flatten
 
+// A key turns the wrist by one notch, as far as it goes, or straight back to flat.
+pub spec fn tilt_after(tilt: Int, move: Move) -> Int {
+  match move {
+    :tilt_up => min(tilt + 1, max_tilt)
+    :tilt_down => max(tilt - 1, min_tilt)
+    :flatten => 0
+  }
+}
+
 pub fn Hand.steer(edit self, move: Move) {
   claim @is_stalled == (@tilt > max_safe_tilt or (old @is_stalled and @tilt > 0))
   claim if move is :flatten { @tilt == 0 and not @is_stalled }
+  claim @tilt == tilt_after(old @tilt, move)
 
   match move {
     :tilt_up => if @tilt < max_tilt { @set_tilt(@tilt + 1) }
@@ -82,10 +92,22 @@ pub fn Hand.underside(self, x: Int) -> Int {
   2 * @height / steps_per_row + (x * @tilt + 6).floor_div(12)
 }
 
+// The climb after a tick in the open. It goes a fifth of the way toward a steady rate, which is in
+// proportion to the lift that's to spare, and is a fall of 4 rows a second with no lift at all.
+spec fn eased_climb(climb: Int, lift: Int) -> Int {
+  steady = (lift - weight) * 4 * steps_per_row / (25 * weight)
+  (4 * climb + steady) / 5
+}
+
 // Returns the hand one tick later. Its climb eases toward the rate at which drag would balance its
 // lift and its weight, and the window's frame stops it at the top and the bottom.
 pub fn Hand.flown(self, airspeed: Airspeed) -> Hand {
   claim result.tilt == @tilt and result.is_stalled == @is_stalled
+
+  // It moves by its new climb, unless the frame stops it dead.
+  spec eased = eased_climb(@climb, @lift(airspeed))
+  claim result.height == min(max(@height + eased, 0), max_height)
+  claim result.climb == if result.height == @height + eased { eased } else { 0 }
 
   // A hand never starts to rise without enough lift, or to sink with enough.
   claim if @lift(airspeed) <= weight and @climb <= 0 { result.height <= @height }
@@ -108,4 +130,47 @@ pub proof fn only_lift_moves_a_hand(a: Hand, a_air: Airspeed, b: Hand, b_air: Ai
 
   claim a.flown(a_air).height == b.flown(b_air).height
   claim a.flown(a_air).climb == b.flown(b_air).climb
+}
+
+// This is about one tick. Over several, the hand with more lift can hit the top of the window
+// first, and lose its climb there.
+pub proof fn more_lift_is_never_lower(
+  less: Hand,
+  less_air: Airspeed,
+  more: Hand,
+  more_air: Airspeed,
+) {
+  require less.height <= more.height and less.climb <= more.climb
+  require less.lift(less_air) <= more.lift(more_air)
+
+  claim less.flown(less_air).height <= more.flown(more_air).height
+
+  // One more percent on the gauge does tell, unless both hands end up against the frame.
+  claim if more.lift(more_air) - less.lift(less_air) >= weight / 100 {
+    less.flown(less_air).height < more.flown(more_air).height
+      or less.flown(less_air).height == max_height
+      or more.flown(more_air).height == 0
+  }
+}
+
+// Short of a stall, tilting up never costs height, and nor does faster air under raised fingers.
+pub proof fn more_tilt_or_air_is_never_lower(
+  less: Hand,
+  less_air: Airspeed,
+  more: Hand,
+  more_air: Airspeed,
+) {
+  require less.height == more.height and less.climb == more.climb
+  require not less.is_stalled and not more.is_stalled and less.tilt <= more.tilt
+  require less_air == more_air or (less_air < more_air and less.tilt >= 0)
+
+  claim less.flown(less_air).height <= more.flown(more_air).height
+}
+
+// The claims above go by the constants, and this ties those to the numbers that a player is given.
+pub proof fn the_limits_are_as_told(flier: Hand) {
+  claim -9 <= flier.tilt * degrees_per_notch <= 36
+  claim max_safe_tilt * degrees_per_notch == 27
+  claim max_height == 12 * steps_per_row and flier.underside(0) <= 2 * 12
+  claim every x in 0..hand_width { flier.underside(x) >= -2 }
 }

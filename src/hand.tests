@@ -48,3 +48,9 @@ test "a hand that has rested on the sill takes off at once" {
   hand.set_tilt(3)
   expect hand.height == 0 and hand.flown(90).height > 0
 }
+
+test "a hand with no lift settles into a fall of 4 rows a second" {
+  falling = after_ticks(after_ticks(tilted(9), 110, 50), 0, 40)
+  rows = F64(falling.height - after_ticks(falling, 0, 25).height) / F64(steps_per_row)
+  expect 3.98 < rows <= 4.0
+}
