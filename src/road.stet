@@ -47,8 +47,24 @@ pub fn Truck.gust_at(self, traveled: Int, column: Int) -> Gust? {
 
 pub data Road { signs: List<Sign> = [], trucks: List<Truck> = [] }
 
+// The wake fills the 28 columns that are just left of the truck's tail.
+spec fn is_wrist_in_wake(truck: Truck, traveled: Int) -> Bool {
+  1 <= truck.column(traveled) - wrist_column <= 28
+}
+
+// There's no gust in clean air, and in a wake it's the one in the wrist's own column.
+pub spec fn is_gust_at_wrist(road: Road, traveled: Int, gust: Int) -> Bool {
+  if road.trucks.all(truck => not is_wrist_in_wake(truck, traveled)) { return gust == 0 }
+  road.trucks.any(truck => {
+    is_wrist_in_wake(truck, traveled)
+      and gust == truck.wake[28 - (truck.column(traveled) - wrist_column)]
+  })
+}
+
 // The gust that the hand is in, or 0 in clean air.
 pub fn Road.gust(self, traveled: Int) -> Gust {
+  claim is_gust_at_wrist(self, traveled, result)
+
   for truck in @trucks {
     if truck.gust_at(traveled, wrist_column) is some(gust) { return gust }
   }

@@ -1,7 +1,7 @@
 // One drive, a tick at a time. This module knows nothing about the screen or the clock.
 import ./car { Car, has_cause_in_view }
 import ./hand { Airspeed, Hand, Move }
-import ./road { Road }
+import ./road { Road, is_gust_at_wrist }
 import ./route
 import ./score { Scorecard, is_one_tick_on }
 
@@ -25,7 +25,12 @@ pub fn Trip.new(seed: Int) -> Trip {
 }
 
 // No gust is as fast as a car that's near a truck, so this is never negative.
-pub fn Trip.airspeed(self) -> Airspeed { @car.speed + @road.gust(@car.traveled()) }
+pub fn Trip.airspeed(self) -> Airspeed {
+  claim is_gust_at_wrist(@road, @car.traveled(), result - @car.speed)
+  claim (result - @car.speed).abs() <= 30
+
+  @car.speed + @road.gust(@car.traveled())
+}
 
 pub fn Trip.is_over(self) -> Bool { @car.speed == 0 }
 
