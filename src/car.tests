@@ -1,4 +1,4 @@
-import ./road { Sign, Truck, wake_width }
+import ./road { Truck, wake_width }
 
 fn Car.drive_to(edit self, road: Road, place: Int) {
   while @traveled() < place and @speed > 0 { @drive(road) }
@@ -37,6 +37,19 @@ test "the driver slows behind a truck, overtakes it and goes back to the limit" 
   var car = Car.new()
   for (tail_column, speed) in [(65, 90), (43, 65), (5, 105), (-17, 90)] {
     car.drive_to(road, 300 - 2 * tail_column)
+    expect car.speed == speed
+  }
+}
+
+test "a sign comes before a truck, and signs needn't be listed in order" {
+  road = Road {
+    signs: [Sign { place: 400, zone: :highway }, Sign { place: 100, zone: :village }],
+    trucks: [Truck { place: 150, wake: [0; wake_width] }],
+  }
+
+  var car = Car.new()
+  for (place, speed) in [(100, 50), (400, 110)] {
+    car.drive_to(road, place)
     expect car.speed == speed
   }
 }
