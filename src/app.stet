@@ -1,6 +1,6 @@
 // A sitting at the game: the trip in hand, whether it's running, and the best score so far.
-import ./hand { Move }
-import ./trip { Trip }
+import ./hand { Move, is_steered }
+import ./trip { Trip, is_one_tick_later }
 
 pub type Phase = title | driving | paused | arrived
 
@@ -10,33 +10,67 @@ pub type App {
   pub readonly phase: Phase = :title,
   pub readonly best_score: Int = 0,  // of the trips that were finished
 }
+  // The results show exactly when the car has stopped, and then that trip counts toward the best.
+  claim (@phase is :arrived) == @trip.is_over()
+  claim if @phase is :arrived { @best_score >= @trip.card.total() }
 
 pub fn App.new(seed: Int) -> App { App { seed, trip: Trip.new(seed) } }
 
 // Sets off from the title, or carries on after a pause.
 pub fn App.resume(edit self) {
+  claim @phase == if old @phase == :arrived { Phase.arrived } else { Phase.driving }
+  claim @trip == old @trip and @seed == old @seed and @best_score == old @best_score
+
   if @phase is :title | :paused { @phase = :driving }
 }
 
 pub fn App.pause(edit self) {
+  claim @phase == if old @phase == :driving { Phase.paused } else { old @phase }
+  claim @trip == old @trip and @seed == old @seed and @best_score == old @best_score
+
   if @phase is :driving { @phase = :paused }
 }
 
 pub fn App.start_trip(edit self, seed: Int) {
+  claim @seed == seed and @phase is :driving and @best_score == old @best_score
+
   self = App { seed, trip: Trip.new(seed), phase: :driving, best_score: @best_score }
 }
 
 pub fn App.steer(edit self, move: Move) {
   // The player controls only the tilt.
   claim @trip.hand.height == old @trip.hand.height and @trip.hand.climb == old @trip.hand.climb
-  claim @trip.car == old @trip.car and @trip.card == old @trip.card
+  claim @trip.car == old @trip.car and @trip.card == old @trip.card and @trip.road == old @trip.road
+  claim @phase == old @phase and @seed == old @seed and @best_score == old @best_score
+
+  // A key always works on a running trip, and only there.
+  claim if @phase is :driving {
+    is_steered(old @trip.hand, @trip.hand, move)
+  } else {
+    @trip == old @trip
+  }
 
   if @phase is :driving { @trip.steer(move) }
 }
 
 // A terminal that's too small to show the road pauses the trip.
 pub fn App.tick(edit self, is_road_visible: Bool) {
-  claim if old @phase != :driving or not is_road_visible { @trip == old @trip }
+  spec is_running = old @phase == :driving and is_road_visible
+  claim if is_running { is_one_tick_later(old @trip, @trip) } else { @trip == old @trip }
+
+  claim @phase == match old @phase {
+    :driving if not is_road_visible => Phase.paused
+    :driving if @trip.is_over() => Phase.arrived
+    else => old @phase
+  }
+
+  claim @seed == old @seed
+  claim @best_score
+    == if is_running and @trip.is_over() {
+      max(old @best_score, @trip.card.total())
+    } else {
+      old @best_score
+    }
 
   if not is_road_visible { @pause() }
   if @phase is not :driving { return }

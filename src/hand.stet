@@ -53,19 +53,24 @@ pub fn Hand.set_tilt(edit self, tilt: Tilt) {
 
 pub type Move = tilt_up | tilt_down | flatten
 
-// A key turns the wrist by one notch, as far as it goes, or straight back to flat.
-pub spec fn tilt_after(tilt: Int, move: Move) -> Int {
-  match move {
-    :tilt_up => min(tilt + 1, max_tilt)
-    :tilt_down => max(tilt - 1, min_tilt)
+// A key turns the wrist by one notch, as far as it goes, or straight back to flat. That can start
+// or end a stall, and does nothing else.
+pub spec fn is_steered(before: Hand, after: Hand, move: Move) -> Bool {
+  tilt = match move {
+    :tilt_up => min(before.tilt + 1, max_tilt)
+    :tilt_down => max(before.tilt - 1, min_tilt)
     :flatten => 0
   }
+
+  after.tilt == tilt
+    and after.is_stalled == (tilt > max_safe_tilt or (before.is_stalled and tilt > 0))
+    and after.height == before.height
+    and after.climb == before.climb
 }
 
 pub fn Hand.steer(edit self, move: Move) {
-  claim @is_stalled == (@tilt > max_safe_tilt or (old @is_stalled and @tilt > 0))
+  claim is_steered(old self, self, move)
   claim if move is :flatten { @tilt == 0 and not @is_stalled }
-  claim @tilt == tilt_after(old @tilt, move)
 
   match move {
     :tilt_up => if @tilt < max_tilt { @set_tilt(@tilt + 1) }

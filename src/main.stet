@@ -10,6 +10,9 @@ import ./app { App }
 import ./route
 import ./view
 
+// The view's claims on when the trip moves cover the whole program.
+claim never uses App.tick except [view.show]
+
 // Tilt a hand in a car's slipstream, and skim the scenery.
 data Options {
   seed: Int?,  // drive the road with this number, and not a random one

@@ -1,6 +1,6 @@
 // One drive, a tick at a time. This module knows nothing about the screen or the clock.
-import ./car { Car, has_cause_in_view }
-import ./hand { Airspeed, Hand, Move }
+import ./car { Car, has_cause_in_view, has_driven_one_tick }
+import ./hand { Airspeed, Hand, Move, is_steered }
 import ./road { Road, is_gust_at_wrist }
 import ./route
 import ./score { Scorecard, is_one_tick_on }
@@ -34,13 +34,24 @@ pub fn Trip.airspeed(self) -> Airspeed {
 
 pub fn Trip.is_over(self) -> Bool { @car.speed == 0 }
 
-pub fn Trip.steer(edit self, move: Move) { @hand.steer(move) }
+pub fn Trip.steer(edit self, move: Move) {
+  claim is_steered(old @hand, @hand, move)
+
+  @hand.steer(move)
+}
+
+// The car has driven once, the hand has flown once on the airspeed that the gauge now shows, and
+// every object has seen where that left it. Nothing else has changed.
+pub spec fn is_one_tick_later(before: Trip, after: Trip) -> Bool {
+  after.road == before.road
+    and has_driven_one_tick(before.car, after.car, after.road)
+    and after.hand == before.hand.flown(after.airspeed())
+    and is_one_tick_on(before.card.targets, after.card.targets, after.hand, after.car.traveled())
+}
 
 pub fn Trip.tick(edit self) {
-  // The hand flies on the airspeed that the gauge now shows, and nothing else moves it.
-  claim @hand == (old @hand).flown(@airspeed())
+  claim is_one_tick_later(old self, self)
   claim if @car.speed != old @car.speed { has_cause_in_view(@road, @car.traveled()) }
-  claim is_one_tick_on(old @card.targets, @card.targets, @hand, @car.traveled())
 
   @car.drive(@road)
   @hand = @hand.flown(@airspeed())

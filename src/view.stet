@@ -17,6 +17,15 @@ const screen_rows = header_rows + scene_rows + door_rows
 // The terminal's size is passed in because `ui.with_size` gives the last frame's, which would let a
 // tick through just after the terminal shrinks.
 pub fn show(edit game: App, size: (Int, Int)) {
+  // The trip moves only on a beat of the timer, once, and is told truly whether the road shows.
+  claim App.tick.calls.size <= 1
+  claim before App.tick(_, is_road_visible) {
+    ui.every returned true and is_road_visible == (size.0 >= 80 and size.1 >= 24)
+  }
+
+  claim after ui.every(_, _) returned true { App.tick called }
+  claim never uses trip.Trip.tick except [App.tick]
+
   (columns, rows) = size
   has_room = columns >= window_columns and rows >= screen_rows
   handle_keys(edit game)

@@ -91,6 +91,18 @@ test "nothing moves on the title or in a pause, not even the wrist" {
   expect player.game.trip.car.ticks == 10
 }
 
+test "the trip goes on 25 times a second, however often keys are pressed" {
+  var player = Player()
+  _ = player.press(" ")
+  keys = each("", "w", "ws ", "x")
+  for _ in 0..100 {
+    player.session.advance(10ms)
+    _ = player.press(keys)
+  }
+
+  expect player.game.trip.car.ticks == 25
+}
+
 test "shrinking the terminal pauses the trip until the player is ready" {
   var player = Player()
   _ = player.press(" ")
