@@ -79,7 +79,19 @@ pub fn Mark.after(self, clear: Int?) -> Mark {
   }
 }
 
+// The table that the player is shown.
+spec fn worth(mark: Mark) -> Int {
+  match mark {
+    :scored(0) => 100
+    :scored(1) => 50
+    :scored(2) => 25
+    :scored(3) => 10
+    else => 0
+  }
+}
+
 pub fn Mark.points(self) -> Size {
+  claim result == worth(self)
   claim result <= best_points
 
   if self is :scored(fewest) { points(fewest) } else { 0 }
@@ -90,11 +102,21 @@ pub data Target { object: Object, mark: Mark = :ahead }
 pub type Scorecard { pub readonly targets: List<Target> }
 
 pub fn Scorecard.new(objects: [Object]) -> Scorecard {
+  claim result.targets.size == objects.size and result.total() == 0
+  claim every i in 0..objects.size {
+    result.targets[i].object == objects[i] and result.targets[i].mark is :ahead
+  }
+
   Scorecard { targets: objects.map(object => Target { object }) }
 }
 
 // There's no running total, so no object can be added to it twice.
-pub fn Scorecard.total(self) -> Int { @targets.sum(target => target.mark.points()) }
+pub fn Scorecard.total(self) -> Int {
+  claim result == @targets.sum(target => worth(target.mark))
+  claim 0 <= result <= best_points * @passed_count() <= @best_possible()
+
+  @targets.sum(target => target.mark.points())
+}
 
 pub fn Scorecard.passed_count(self) -> Int { @targets.count(target => target.mark is :scored(_)) }
 
@@ -108,8 +130,19 @@ pub spec fn is_one_tick_on(before: [Target], after: [Target], flier: Hand, trave
   }
 }
 
+// An object pays only in the one tick in which it goes from being passed to being scored.
+spec fn payout(before: Mark, after: Mark) -> Int {
+  if before is :passing(_) and after is :scored(_) { worth(after) } else { 0 }
+}
+
 pub fn Scorecard.observe(edit self, flier: Hand, traveled: Int) {
   claim is_one_tick_on(old @targets, @targets, flier, traveled)
+  claim @total()
+    == (old self).total()
+      + range_list(0, @targets.size).sum(i => payout((old @targets)[i].mark, @targets[i].mark))
+
+  // Points that have been won are never taken back.
+  claim @total() >= (old self).total()
 
   for edit target in @targets {
     target.mark = target.mark.after(rows_clear(target.object, flier, traveled))
