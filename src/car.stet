@@ -9,7 +9,7 @@ pub const steps_per_column = 180
 const reaction_column = 54
 
 pub type Car {
-  pub readonly steps: Int = 0,
+  pub readonly steps: Size = 0,
   pub readonly ticks: Int = 0,
   pub readonly speed: Speed = 90,
   limit: Speed = 90,  // from the last sign
@@ -18,7 +18,7 @@ pub type Car {
 pub fn Car.new() -> Car { Car {} }
 
 // In columns.
-pub fn Car.traveled(self) -> Int { @steps / steps_per_column }
+pub fn Car.traveled(self) -> Size { @steps / steps_per_column }
 
 // The narrowest window shows the whole of this sign.
 spec fn is_sign_in_view(sign: Sign, traveled: Int) -> Bool {

@@ -66,6 +66,8 @@ fn kinds_in(zone: Zone) -> List<Kind> {
 // Fills a zone with objects that don't overlap. The gaps grow with the speed limit, so that there's
 // about as long to change height in each zone.
 fn plan_objects(edit rng: Rng, zone: Zone, start: Int, end: Int) -> List<Object> {
+  claim every object in result { object.place >= start }
+
   var objects = List<Object>(), place = start
   loop {
     kinds = kinds_in(zone).filter(kind => kind != objects.last()?.kind)
@@ -81,6 +83,8 @@ fn plan_objects(edit rng: Rng, zone: Zone, start: Int, end: Int) -> List<Object>
 pub data Route { road: Road, objects: List<Object> }
 
 pub fn plan(seed: Int) -> Route {
+  claim every object in result.objects { object.place >= first_object }
+
   var rng = random.new(seed), road = Road {}, place = lead_in
   var objects = plan_objects(edit rng, :fields, first_object, lead_in)
   for zone in plan_zones(edit rng) {

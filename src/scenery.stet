@@ -17,12 +17,15 @@ pub type Kind =
   | church
   | warehouse
 
-pub data Object { place: Int, kind: Kind }
+pub data Object { place: Size, kind: Kind }
 
 pub fn Kind.width(self) -> Size { art_width(@art()) }
 
 // Returns how many rows this thing reaches into at its column `x`, or none if it has nothing there.
 pub fn Kind.rows_at(self, x: Int) -> Int? {
+  // An outline has no holes, so the hand can't seem to have left an object that it's still over.
+  claim (result is not none) == (0 <= x < @width())
+
   if not (0 <= x < @width()) { return none }
   art = @art()
   top = try art.find_where(line => line[x] != ' ')

@@ -22,14 +22,25 @@ pub proof fn closer_is_never_worth_less(near: Int, far: Int) {
 
 // Returns the rows that are clear between the object and column `x` of the hand, or none if that
 // column isn't over the object.
-pub fn rows_clear_at(object: Object, flier: Hand, traveled: Int, x: Int) -> Int? {
+pub fn rows_clear_at(object: Object, flier: Hand, traveled: Size, x: Int) -> Int? {
   object_rows = try object.kind.rows_at(traveled + wrist_column + x - object.place)
   flier.underside(x).floor_div(2) - object_rows
 }
 
+// The fingertips haven't reached it.
+spec fn is_ahead(object: Object, traveled: Int) -> Bool {
+  object.place >= traveled + wrist_column + hand_width
+}
+
+// The wrist has left it.
+spec fn is_behind(object: Object, traveled: Int) -> Bool {
+  object.place + object.kind.width() <= traveled + wrist_column
+}
+
 // Returns the fewest rows that are clear under any part of the hand, or none if no part is over the
 // object.
-pub fn rows_clear(object: Object, flier: Hand, traveled: Int) -> Int? {
+pub fn rows_clear(object: Object, flier: Hand, traveled: Size) -> Int? {
+  claim (result is none) == (is_ahead(object, traveled) or is_behind(object, traveled))
   claim every x in 0..hand_width {
     if rows_clear_at(object, flier, traveled, x) is some(rows) {
       result is some(fewest) and fewest <= rows
@@ -123,10 +134,18 @@ pub fn Scorecard.passed_count(self) -> Int { @targets.count(target => target.mar
 pub fn Scorecard.best_possible(self) -> Int { best_points * @targets.size }
 
 // Each target is the same object as before, and has seen the hand once more, at this place.
-pub spec fn is_one_tick_on(before: [Target], after: [Target], flier: Hand, traveled: Int) -> Bool {
+pub spec fn is_one_tick_on(before: [Target], after: [Target], flier: Hand, traveled: Size) -> Bool {
   after.size == before.size and every i in 0..before.size {
     after[i].object == before[i].object
       and after[i].mark == before[i].mark.after(rows_clear(before[i].object, flier, traveled))
+  }
+}
+
+// An object is being measured for just as long as the hand is over it, and is scored from then on.
+pub spec fn are_marks_in_step(targets: [Target], traveled: Int) -> Bool {
+  every target in targets {
+    (target.mark is :ahead) == is_ahead(target.object, traveled)
+      and (target.mark is :scored(_)) == is_behind(target.object, traveled)
   }
 }
 
@@ -135,11 +154,16 @@ spec fn payout(before: Mark, after: Mark) -> Int {
   if before is :passing(_) and after is :scored(_) { worth(after) } else { 0 }
 }
 
-pub fn Scorecard.observe(edit self, flier: Hand, traveled: Int) {
+pub fn Scorecard.observe(edit self, flier: Hand, traveled: Size) {
   claim is_one_tick_on(old @targets, @targets, flier, traveled)
   claim @total()
     == (old self).total()
       + range_list(0, @targets.size).sum(i => payout((old @targets)[i].mark, @targets[i].mark))
+
+  // This holds as long as the car has gone forward by at most a column since the last time.
+  claim every last in traveled - 1..=traveled {
+    if are_marks_in_step(old @targets, last) { are_marks_in_step(@targets, traveled) }
+  }
 
   // Points that have been won are never taken back.
   claim @total() >= (old self).total()

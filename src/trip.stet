@@ -3,7 +3,7 @@ import ./car { Car, has_cause_in_view, has_driven_one_tick }
 import ./hand { Airspeed, Hand, Move, is_steered }
 import ./road { Road, is_gust_at_wrist }
 import ./route
-import ./score { Scorecard, is_one_tick_on }
+import ./score { Scorecard, are_marks_in_step, is_one_tick_on }
 
 pub const tick_time = 40ms
 
@@ -13,8 +13,12 @@ pub type Trip {
   pub readonly car: Car,
   pub readonly hand: Hand,
 }
+  // No object is skipped, and none is scored before the hand has passed the whole of it.
+  claim are_marks_in_step(@card.targets, @car.traveled())
 
 pub fn Trip.new(seed: Int) -> Trip {
+  claim result.card.total() == 0 and result.car.ticks == 0
+
   planned = route.plan(seed)
   Trip {
     road: planned.road,
@@ -25,11 +29,15 @@ pub fn Trip.new(seed: Int) -> Trip {
 }
 
 // No gust is as fast as a car that's near a truck, so this is never negative.
+fn airspeed_of(driven: Car, along: Road) -> Airspeed {
+  driven.speed + along.gust(driven.traveled())
+}
+
 pub fn Trip.airspeed(self) -> Airspeed {
   claim is_gust_at_wrist(@road, @car.traveled(), result - @car.speed)
   claim (result - @car.speed).abs() <= 30
 
-  @car.speed + @road.gust(@car.traveled())
+  airspeed_of(@car, @road)
 }
 
 pub fn Trip.is_over(self) -> Bool { @car.speed == 0 }
@@ -54,6 +62,6 @@ pub fn Trip.tick(edit self) {
   claim if @car.speed != old @car.speed { has_cause_in_view(@road, @car.traveled()) }
 
   @car.drive(@road)
-  @hand = @hand.flown(@airspeed())
+  @hand = @hand.flown(airspeed_of(@car, @road))
   @card.observe(@hand, @car.traveled())
 }
