@@ -1,40 +1,7 @@
-// A Session runs the view with no terminal.
+import ./player { Player }
 
 const up = "\x1b[A"
 const down = "\x1b[B"
-
-type Player { game: App, session: ui.Session, size: (Int, Int) }
-
-// At the title of road 1.
-fn Player.new(size: (Int, Int) = (80, 24)) -> Player {
-  var player = Player { game: App.new(1), session: ui.Session.new(size), size }
-  _ = player.screen()
-  player
-}
-
-fn Player.screen(edit self) -> Text {
-  edit game = @game
-  size = @size
-  @session.render((edit provider) => with ui.View = edit provider { show(edit game, size) }).text()
-}
-
-// Returns the screen after these keys.
-fn Player.press(edit self, keys: Str) -> Text {
-  @session.send_keys(keys)
-  @screen()
-}
-
-fn Player.resize(edit self, size: (Int, Int)) {
-  @size = size
-  @session.resize(size)
-}
-
-fn Player.wait(edit self, ticks: Int) {
-  for _ in 0..ticks {
-    @session.advance(40ms)
-    _ = @screen()
-  }
-}
 
 // Returns the screen after setting off and typing these keys.
 fn screen_after(keys: Str) -> Text {

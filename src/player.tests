@@ -1,0 +1,55 @@
+// A player for the tests, who presses real keys and looks at the real screen. A Session runs the
+// view with no terminal.
+import extra/term_ui as ui
+import extra/tui { Frame }
+import ./app { App }
+import ./view
+
+pub data Player { game: App, session: ui.Session, size: (Int, Int) }
+
+// At the title.
+pub fn Player.new(size: (Int, Int) = (80, 24), seed: Int = 1) -> Player {
+  var player = Player { game: App.new(seed), session: ui.Session.new(size), size }
+  _ = player.frame()
+  player
+}
+
+pub fn Player.frame(edit self) -> Frame {
+  edit game = @game
+  size = @size
+  @session.render((edit provider) => with ui.View = edit provider { view.show(edit game, size) })
+}
+
+pub fn Player.screen(edit self) -> Text { @frame().text() }
+
+// Returns the screen after these keys.
+pub fn Player.press(edit self, keys: Str) -> Text {
+  @session.send_keys(keys)
+  @screen()
+}
+
+pub fn Player.resize(edit self, size: (Int, Int)) {
+  @size = size
+  @session.resize(size)
+}
+
+pub fn Player.wait(edit self, ticks: Int) {
+  for _ in 0..ticks {
+    @session.advance(40ms)
+    _ = @frame()
+  }
+}
+
+// Drives until the scenery has moved on by a column, or the trip is over. This skips the timer and
+// the frames in between, which would take most of a test's time.
+pub fn Player.drive_a_column(edit self) {
+  start = @game.trip.car.traveled()
+  while @game.phase is :driving and @game.trip.car.traveled() == start { @game.tick(true) }
+}
+
+// Reads the number that follows a word such as "Air" or "Score".
+pub fn number_after(screen: Str, word: Str) -> Int {
+  after = screen.cut_text("{word} ").1 else panic("there's no {word} in {screen}")
+  digits = after.cut(' ').0.replace(",", "").replace("°", "").replace("%", "")
+  digits.to_int() else panic("there's no number after {word} in {screen}")
+}
