@@ -11,7 +11,7 @@ test "in a wake, ≈ is a blast and · is a lull, and the gauges show the air th
   var player = Player(seed: each(1, 2)), blasts = 0, lulls = 0
   _ = player.press(each(" ", " wwww", " sss"))
   while player.game.phase is :driving {
-    player.drive_a_column()
+    player.drive_until(player.game.trip.car.traveled() + 1)
     trip = copy player.game.trip
     if trip.road.trucks.all(truck => not (0 < truck.column(trip.car.traveled()) < 50)) { continue }
 
@@ -32,4 +32,66 @@ test "in a wake, ≈ is a blast and · is a lull, and the gauges show the air th
 
   // There are three wakes of 28 columns, and a truck moves at half the pace of the scenery.
   expect blasts + lulls == 3 * 28 * 2 and blasts > 50 and lulls > 50
+}
+
+// Returns the two lines of the sign whose left edge is at this column of the screen.
+fn read_sign(screen: Str, column: Int) -> List<Text> {
+  screen.lines()[16..18].map(line => {
+    copy line.pad_end(80).char_list()[column..column + 11].map(char => "{char}").join("").trim()
+  })
+}
+
+test "each sign shows the speed that the driver goes on to do, and has its hint" {
+  var player = Player(seed: each(1..=4)), seen = Set<Zone>()
+  _ = player.press(" ")
+  for sign in copy player.game.trip.road.signs {
+    (title, number, advice) = match sign.zone {
+      :fields => ("OPEN ROAD", "90", "Open road: brisk air. About 6° holds you level.")
+      :village =>
+        ("VILLAGE", "50", "Village: weak air. Climb early, then about 18° holds you level.")
+      :woods => ("BENDS", "70", "Bends: softer air. About 9° holds you level.")
+      :highway => ("HIGHWAY", "110", "Highway: fierce air. 3° sinks gently, and 6° soars.")
+      :trucks => ("TRUCKS", "90", "Trucks ahead: we'll slow behind one")
+      :home => ("HOME", "STOP", "Home: the air is about to run out.")
+    }
+
+    player.drive_until(sign.place - 80)
+    expect not player.screen().contains(advice)
+    speed_before = number_after(player.screen(), "Car")
+
+    // It can be read from when it's all in the window, and the driver doesn't react at once.
+    for column in reverse 55..=69 {
+      player.drive_until(sign.place - column)
+      screen = player.screen()
+      expect read_sign(screen, column) == [title, number] and screen.contains(advice)
+      expect number_after(screen, "Car") == speed_before
+    }
+
+    player.drive_until(sign.place)
+    expect number_after(player.screen(), "Car") == (number.to_int() else 0)
+    seen.add(sign.zone)
+  }
+
+  expect seen.size == Zone.all.size
+}
+
+// How far the hand rises in two seconds at a zone's speed limit, in rows.
+fn rise(zone: Zone, degrees: Int) -> F64 {
+  var flier = Hand.new()
+  flier.set_tilt(degrees / 3)
+  for _ in 0..50 { flier = flier.flown(zone.limit) }
+  F64(flier.height - Hand.new().height) / F64(hand.steps_per_row)
+}
+
+test "the tilt that a hint gives does hold you level, and better than any other" {
+  zone = each(Zone.fields, :village, :woods)
+  degrees = number_after(air_to_come(zone).lower_ascii(), "about")
+  expect rise(zone, degrees).abs() < 0.75
+  for other in -9..=36 by 3 {
+    expect other == degrees or rise(zone, other).abs() > rise(zone, degrees).abs()
+  }
+}
+
+test "on the highway 3° sinks gently, and 6° soars" {
+  expect -2.0 < rise(:highway, 3) < -1.0 and rise(:highway, 6) > 4.0
 }

@@ -40,11 +40,10 @@ pub fn Player.wait(edit self, ticks: Int) {
   }
 }
 
-// Drives until the scenery has moved on by a column, or the trip is over. This skips the timer and
-// the frames in between, which would take most of a test's time.
-pub fn Player.drive_a_column(edit self) {
-  start = @game.trip.car.traveled()
-  while @game.phase is :driving and @game.trip.car.traveled() == start { @game.tick(true) }
+// Drives until the car has traveled this many columns, or the trip is over. This skips the timer
+// and the frames in between, which would take most of a test's time.
+pub fn Player.drive_until(edit self, traveled: Int) {
+  while @game.phase is :driving and @game.trip.car.traveled() < traveled { @game.tick(true) }
 }
 
 // Reads the number that follows a word such as "Air" or "Score".
