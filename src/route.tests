@@ -1,0 +1,60 @@
+import ./car { Car }
+
+// All that the driver goes by: the signs, and where the trucks are.
+data Layout { signs: List<Sign>, truck_places: List<Int> }
+
+fn layout_of(road: Road) -> Layout {
+  Layout { signs: road.signs, truck_places: road.trucks.map(truck => truck.place) }
+}
+
+// The three kinds of countryside come in 6 orders, and each comes before or after its truck.
+const layout_count = 6 * 2 * 2 * 2
+
+fn find_road_of_each_layout() -> List<Road> {
+  var roads = List<Road>()
+  for seed in 0..1_000 {
+    if roads.size == layout_count { break }
+    planned = plan(seed)
+    if roads.all(known => layout_of(known) != layout_of(planned.road)) { roads.push(planned.road) }
+  }
+
+  roads
+}
+
+test "there are only 48 layouts, so the tests can drive them all" (seed: Int) {
+  roads = find_road_of_each_layout()
+  expect roads.size == 48
+  expect roads.any(known => layout_of(known) == layout_of(plan(seed).road))
+}
+
+test "on every layout the driver gives warning, obeys the signs, keeps air in the wakes and gets home" {
+  for road in find_road_of_each_layout() {
+    var driven = Car.new(), ticks_in_view = 0, obeyed = Set<Int>()
+    while driven.speed > 0 {
+      speed_before = driven.speed
+      driven.drive(road)
+      traveled = driven.traveled()
+      expect 40ms * driven.ticks < 3m
+
+      is_in_view = road.signs.any(sign => 0 <= sign.column(traveled) <= 69)
+        or road.trucks.any(truck => -16 <= truck.column(traveled) <= 79)
+      ticks_in_view = if is_in_view { ticks_in_view + 1 } else { 0 }
+      expect driven.speed == speed_before or ticks_in_view >= 25
+
+      for sign in road.signs {
+        if sign.column(traveled) != 0 { continue }
+        expect driven.speed == sign.zone.limit
+        obeyed.add(sign.place)
+      }
+
+      // A lull takes off at most 30 km/h, so the airspeed is never out of range.
+      expect road.gust(traveled) == 0 or driven.speed >= 65
+    }
+
+    home = road.signs.last() else panic("no signs")
+    expect home.zone is :home and obeyed.size == road.signs.size - 1
+
+    // The hand has passed the end of the skyline, and the sign is still there to be read.
+    expect driven.traveled() + 14 >= home.place - run_out and home.column(driven.traveled()) > 0
+  }
+}
