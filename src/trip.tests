@@ -1,3 +1,5 @@
+import ./pilot
+
 test "every trip passes three villages at their limit, and gets home" (seed: Int) {
   var trip = Trip.new(seed), villages = 0
   while not trip.is_over() {
@@ -48,33 +50,10 @@ test "the objects start ahead of the hand, never overlap, and are all behind it 
   expect trip.card.targets.all(target => target.mark is :scored(_))
 }
 
-// The row to aim for: over whatever is under the hand, and rising in time for what's ahead.
-fn row_to_aim_for(trip: Trip) -> F64 {
-  var row = 1.0
-  for target in trip.card.targets {
-    kind = target.object.kind
-    distance = target.object.place - trip.car.traveled() - 14
-    if not (-kind.width() < distance < 50) { continue }
-    seconds_away = F64(max(distance - 8, 0)) * 7.2 / F64(max(trip.car.speed, 50))
-    row = max(row, F64(kind.art().size.ceil_div(2)) - 2.0 * max(seconds_away - 0.5, 0.0))
-  }
-
-  row + 0.5
-}
-
-// A stand-in for a fair player, who goes by the screen and presses at most five keys a second.
 fn percent_for_pilot(seed: Int) -> Int {
   var trip = Trip.new(seed)
   while not trip.is_over() {
-    if trip.car.ticks % 5 == 0 {
-      error = row_to_aim_for(trip) - F64(trip.hand.underside(0)) / 2.0 - 0.25
-      lift = 15_000.0 * (1.0 + error / 2.5)
-      tilt = (lift / F64(trip.airspeed().pow(2))).round().to_int_clamped(-1, 9)
-      if tilt != trip.hand.tilt {
-        trip.steer(if tilt > trip.hand.tilt { :tilt_up } else { :tilt_down })
-      }
-    }
-
+    if pilot.next_move(trip) is some(move) { trip.steer(move) }
     trip.tick()
   }
 
