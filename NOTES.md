@@ -31,4 +31,7 @@
   overtakes at 105 whatever the limit.
 - A wider terminal shows more of the road ahead, and the driver behaves the same. One that's too
   small pauses the trip, and the player has to resume it.
+- The rank at home goes by the share of the possible points: a wet sock, then a hen from 20%, a paper
+  plane from 40%, a crop duster from 60% and a swallow from 75%.
+- The results count each object once: as skimmed (0 rows clear), close (1 to 3), too far or bumped.
 - The best score counts only finished trips, and isn't saved.

@@ -1,0 +1,56 @@
+import ./hand
+import ./pilot
+import ./player { Player }
+import ./score
+
+test rank_for_percent {
+  0   => "You flew like a wet sock."
+  19  => "You flew like a wet sock."
+  20  => "You flew like a hen."
+  39  => "You flew like a hen."
+  40  => "You flew like a paper plane."
+  59  => "You flew like a paper plane."
+  60  => "You flew like a crop duster."
+  74  => "You flew like a crop duster."
+  75  => "You flew like a swallow."
+  100 => "You flew like a swallow."
+}
+
+// Lets the pilot fly the first part of the road, and then dives the rest of the way home.
+fn fly_home(edit player: Player, piloted_columns: Int) {
+  player.game.resume()
+  while player.game.phase is :driving {
+    if player.game.trip.car.traveled() >= piloted_columns {
+      player.game.steer(:tilt_down)
+    } else if pilot.next_move(player.game.trip) is some(move) {
+      player.game.steer(move)
+    }
+
+    player.game.tick(true)
+  }
+}
+
+test "the rank at home goes by the share of the points that were there to be won" {
+  (piloted_columns, least, most, animal) = each(
+    (0, 0, 19, "wet sock"),
+    (700, 20, 39, "hen"),
+    (1_150, 40, 59, "paper plane"),
+    (1_550, 60, 74, "crop duster"),
+    (9_999, 75, 100, "swallow"),
+  )
+
+  var player = Player()
+  fly_home(edit player, piloted_columns)
+  card = copy player.game.trip.card
+  expect least <= card.total() / card.targets.size <= most
+  expect player.screen().contains("HOME!  You flew like a {animal}.")
+}
+
+test "the title tells the real points and the real stall" {
+  var player = Player()
+  title = player.screen()
+  worths = [0, 1, 2, 3].map(rows => "{score.points(rows)}".pad_start(6)).join("")
+  expect title.contains("Rows left clear     0     1     2     3")
+  expect title.contains("Points         {worths}")
+  expect title.contains("Past {hand.max_safe_tilt * hand.degrees_per_notch}° you stall")
+}
