@@ -32,9 +32,14 @@ const instructions: List<Text> = [
 
 fn results(game: App) -> List<Text> {
   card = game.trip.card
+  scored = "You scored {card.total().with_commas()} of {card.best_possible().with_commas()}"
+  road = "on road {game.seed}."
+
+  // --seed takes numbers that are too long to share a line.
+  is_one_line = scored.size + 1 + road.size <= card_width - 4
   [
-    "You scored {card.total().with_commas()} of {card.best_possible().with_commas()} on road {game.seed}.",
-    "",
+    if is_one_line { "{scored} {road}" } else { scored },
+    if is_one_line { "" } else { road },
     tally("Skimmed, with no row clear", card, rows => rows == 0),
     tally("Close, with 1 to 3 rows clear", card, rows => 1 <= rows <= 3),
     tally("Too far above", card, rows => rows > 3),

@@ -54,3 +54,10 @@ test "the title tells the real points and the real stall" {
   expect title.contains("Points         {worths}")
   expect title.contains("Past {hand.max_safe_tilt * hand.degrees_per_notch}° you stall")
 }
+
+test "the results show the whole number of any road" {
+  seed = each(0, 99_999, 1_799_443_778_123_456_789, Int.min_value())
+  var player = Player(seed: seed)
+  fly_home(edit player, 9_999)
+  expect player.screen().contains("on road {seed}.")
+}
