@@ -2,6 +2,8 @@
 import sockets { FakeSignals }
 import system { FakeEnv, FakeLog, FakeStdin, FakeStdout }
 import unix { FakeTerminal }
+import extra/tui
+import ./player { Player }
 
 with Env = FakeEnv.new(),
   Log = FakeLog.new(),
@@ -40,4 +42,37 @@ test "it says so if there's no terminal" {
 test "a seed that isn't a number is refused" {
   Env.arguments = ["--seed", "x"]
   expect main() == 2 and Terminal.mode is :normal
+}
+
+// Returns what was on the screen just before the program gave the terminal back.
+fn last_screen() -> Text {
+  var pane = tui.Pane.new(80, 24, 0)
+  _ = pane.push(Stdout.out.cut_bytes("\x1b[?1049l").0)
+  pane.frame(0).text()
+}
+
+test "--seed drives that road, at 25 ticks a second" {
+  run_as_written()
+  seed = each(5, 6)
+  Env.arguments = ["--seed", "{seed}"]
+  Stdin.after(1s, " ")
+  Stdin.after(3020ms, "q")
+  expect main() == 0
+
+  var player = Player(seed: seed)
+  _ = player.press(" ")
+  player.wait(50)
+  expect last_screen() == player.screen()
+}
+
+test "the real terminal's size is what pauses the trip" {
+  run_as_written()
+  Stdin.after(1s, " ")
+  for (time, columns) in [(2s, 79), (3s, 80)] {
+    Terminal.after(time, columns, 24)
+    Signals.after(time, :winch)
+  }
+
+  Stdin.after(4s, "q")
+  expect main() == 0 and last_screen().contains("PAUSED")
 }

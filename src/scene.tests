@@ -104,3 +104,31 @@ test "the score is what a player would count on the screen" (seed: Int, wobble: 
 
   expect trip.card.total() == total and passed > 10
 }
+
+test "the hand stays in the window at the top and the bottom of its range" {
+  var flier = tilted(each(-3, 9))
+  for _ in 0..200 { flier = flier.flown(110) }
+  wrist_row = if flier.tilt < 0 { sky_rows - 1 } else { sky_rows - 1 - 12 }
+  flier.set_tilt(each(-3..=12))
+
+  var scene = Picture.new(24, scene_rows, grass)
+  paint_hand(edit scene, flier)
+  rows = filled_rows(scene)
+  expect rows[0] == [wrist_row]
+
+  // Only raised fingers can go behind the top of the window, and none go below the verge's first
+  // row.
+  expect rows[..6].all(filled => not filled.is_empty())
+  expect rows.all(filled => filled.all(row => row <= sky_rows))
+}
+
+test "a truck is painted where the driver sees it, with its wake just behind" {
+  var trip = Trip.new(1)
+  (truck, tail) = (copy trip.road.trucks[0], each(-16, 30, 72))
+  while truck.column(trip.car.traveled()) > tail { trip.tick() }
+  lines = paint(trip, 80).lines().map(line => line.char_list())
+  for column in 0..80 {
+    expect (lines[scene_rows - 2][column] is '▀' | '▄' | '█') == (tail <= column < tail + 24)
+    expect lines.any(line => line[column] is '≈' | '·') == (tail - 28 <= column < tail)
+  }
+}

@@ -110,3 +110,63 @@ test "home shows the results, and another trip keeps only the best score" {
   expect player.screen().contains("You scored 0 of")
   expect player.screen().contains("Your best so far is {total.with_commas()}.")
 }
+
+type Act = key(Key) | wait | resize(Columns, Rows)
+type Columns = Int where 78 <= it <= 81
+type Rows = Int where 22 <= it <= 25
+type Acts = List<Act> where it.size <= 40
+
+table Key | bytes: Str {
+  space   | " "
+  enter   | "\r"
+  pause   | "p"
+  again   | "r"
+  higher  | "w"
+}
+
+test "the car moves just when the road is on the screen, with no card over it" (acts: Acts) {
+  var player = Player()
+  _ = player.press(" ")
+  for act in acts {
+    before = player.game.trip.car.ticks
+    match act {
+      :key(key) => player.session.send_keys(key.bytes)
+      :wait => player.session.advance(40ms)
+      :resize(columns, rows) => player.resize((columns, rows))
+    }
+
+    screen = player.screen()
+    is_road_shown = screen.contains("────────      ") and not screen.contains("PAUSED")
+    expect player.game.trip.car.ticks == before + if act is :wait and is_road_shown { 1 } else { 0 }
+  }
+}
+
+test "a larger terminal shows the same window, and more of the road ahead" {
+  var small = Player(), large = Player((200, 30)), has_more = false
+  _ = small.press(" ")
+  _ = large.press(" ")
+  for traveled in 0..=1_700 by 50 {
+    small.drive_until(traveled)
+    large.drive_until(traveled)
+    large_lines = large.screen().lines().map(line => line.pad_end(200).char_list())
+    for row, line in small.screen().lines() {
+      expect line.pad_end(80).char_list() == large_lines[row + 3][..80]
+    }
+
+    if large_lines[3 + 15][80..].has('█') { has_more = true }
+  }
+
+  expect has_more
+}
+
+test "the marker for home moves on as the objects are passed" {
+  var player = Player()
+  expect player.press(" ").contains(" ●{"─".repeat(30)} Home")
+  while 2 * player.game.trip.card.passed_count() < player.game.trip.card.targets.size {
+    player.game.tick(true)
+  }
+
+  expect player.screen().contains(" {"━".repeat(15)}●{"─".repeat(15)} Home")
+  player.drive_until(9_999)
+  expect player.screen().contains(" {"━".repeat(30)}● Home")
+}
