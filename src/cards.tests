@@ -1,6 +1,7 @@
 import ./hand
 import ./pilot
 import ./player { Player }
+import ./scenery { Object }
 import ./score
 
 test rank_for_percent {
@@ -14,6 +15,18 @@ test rank_for_percent {
   74  => "You flew like a crop duster."
   75  => "You flew like a swallow."
   100 => "You flew like a swallow."
+}
+
+test "the percent is of the points that were there to be won" {
+  // The hand starts 6 rows up, so it skims the silos and is far above the fences.
+  silos = each(0, 19, 20, 39, 40, 59, 60, 74, 75, 100)
+  var card = Scorecard.new(List.filled_by(100, i => Object {
+    place: 30,
+    kind: if i < silos { :silo } else { :fence },
+  }))
+
+  for traveled in 0..40 { card.observe(hand.Hand.new(), traveled) }
+  expect rank(card) == rank_for_percent(silos)
 }
 
 // Lets the pilot fly the first part of the road, and then dives the rest of the way home.

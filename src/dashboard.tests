@@ -13,7 +13,7 @@ test "in a wake, ≈ is a blast and · is a lull, and the gauges show the air th
   while player.game.phase is :driving {
     player.drive_until(player.game.trip.car.traveled() + 1)
     trip = copy player.game.trip
-    if trip.road.trucks.all(truck => not (0 < truck.column(trip.car.traveled()) < 50)) { continue }
+    if trip.road.trucks.all(truck => not (0 < truck.column(trip.car.traveled()) < 80)) { continue }
 
     screen = player.screen()
     (air, speed) = (number_after(screen, "Air"), number_after(screen, "Car"))
@@ -25,9 +25,9 @@ test "in a wake, ≈ is a blast and · is a lull, and the gauges show the air th
     if air > speed { blasts += 1 }
     if air < speed { lulls += 1 }
 
-    // A truck is explained for as long as its wake is still to be got through.
+    // A truck is explained from when its warning sign leaves until the hand is through its wake.
     expect screen.contains("a blast (≈) throws you up and a lull (·) drops you")
-      == trip.road.trucks.any(truck => 14 < truck.column(trip.car.traveled()) < 50)
+      == trip.road.trucks.any(truck => 14 < truck.column(trip.car.traveled()) < 65)
   }
 
   // There are three wakes of 28 columns, and a truck moves at half the pace of the scenery.

@@ -72,6 +72,13 @@ pub fn Road.gust(self, traveled: Int) -> Gust {
   0
 }
 
+test "a truck crosses the window at an even pace, and leaves it at the same one" {
+  truck = Truck { place: 200, wake: [0; wake_width] }
+  for traveled in 0..400 {
+    expect truck.column(traveled + 2) == truck.column(traveled) - 1
+  }
+}
+
 test "a wake is felt only behind its truck" {
   road = Road { trucks: [Truck { place: 200, wake: [-20; wake_width] }] }
   expect road.trucks[0].column(115) == 42 and road.trucks[0].column(170) == 15

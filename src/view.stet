@@ -24,6 +24,7 @@ pub fn show(edit game: App, size: (Int, Int)) {
   }
 
   claim after ui.every(_, _) returned true { App.tick called }
+  claim if size.0 >= 80 and size.1 >= 24 { ui.canvas called }
   claim never uses trip.Trip.tick except [App.tick]
 
   (columns, rows) = size

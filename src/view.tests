@@ -14,6 +14,7 @@ test "the keys tilt and flatten the wrist" {
   expect screen_after(each(up, "w", "W")).contains("Tilt 9°")
   expect screen_after(each(down, "s", "S")).contains("Tilt 3°")
   expect screen_after("www ").contains("Tilt 0°")
+  expect screen_after("").contains("↑/W tilt up   ↓/S tilt down   Space flatten   P pause   Q quit")
 }
 
 test "the gauges show the lift and the stall" {
@@ -39,6 +40,17 @@ test "points show beside their object and in the score" {
   while player.game.trip.card.total() == 0 { player.game.tick(true) }
   total = player.game.trip.card.total()
   expect player.screen().contains("Score {total} ") and player.screen().contains(" +{total}")
+}
+
+test "a touch shows at once, and the trip goes on" {
+  var player = Player()
+  _ = player.press(" sssss")
+  while not (player.game.trip.card.targets[0].mark is :passing(rows) and rows < 0) {
+    expect not player.screen().contains("bump")
+    player.game.tick(true)
+  }
+
+  expect player.screen().contains("bump") and player.game.phase is :driving
 }
 
 test "nothing moves on the title or in a pause, not even the wrist" {
@@ -109,6 +121,14 @@ test "home shows the results, and another trip keeps only the best score" {
   while player.game.phase is :driving { player.game.tick(true) }
   expect player.screen().contains("You scored 0 of")
   expect player.screen().contains("Your best so far is {total.with_commas()}.")
+}
+
+test "R drives the same road again, whichever it was" {
+  var player = Player(seed: 77)
+  _ = player.press(" ")
+  player.drive_until(9_999)
+  _ = player.press("r")
+  expect player.game.seed == 77 and player.game.trip == App.new(77).trip
 }
 
 type Act = key(Key) | wait | resize(Columns, Rows)
