@@ -26,6 +26,8 @@
   25 times a second.
 - The wrist turns from -9° to 36°, and stops 12 rows up. Raised fingers can go behind the top of
   the window.
+- A hand with no lift ends up falling 4 rows a second. The top and the bottom of its range stop it
+  dead, so it keeps no climb from before.
 - Clouds, hills, signs and trucks can't be touched, and don't score.
 - Every road has three villages and three trucks. The driver slows to 65 km/h behind a truck, and
   overtakes at 105 whatever the limit.

@@ -28,25 +28,46 @@ Each object scores once, when you've passed it, by the fewest rows that you left
 | Points | 100 | 50 | 25 | 10 | 0 |
 
 ## What's proved
-- Lift is tilt times airspeed squared, or nothing in a stall. Each tick flies the hand on the current
-  airspeed, two hands with the same motion and lift move alike, and keys don't move the hand up or
-  down by themselves.
-- The hand stalls exactly when it's tilted past 27°, and recovers exactly when it's brought to flat
-  or below. Once a stalled hand has stopped rising, it falls until it reaches the horizon.
-- The wrist stays between the horizon and the top of its range, 12 rows up.
-- The car's speed changes only while a sign or a truck is placed within the window's first 80
-  columns. That they're really painted there, and for a second beforehand, is only tested.
-- Each object keeps the smallest gap under any part of the hand while the hand is over it. That's
-  fixed when the hand leaves, and never changes again. Closer is never worth less, short of a touch.
-- The trip stands still on the title, in a pause, and when it's told that the road isn't visible.
+The proofs are about the game's state, in calls that don't panic. Nothing is proved of what's
+painted, or of which key does what.
+- **Lift** is tilt times airspeed squared, or nothing in a stall. The airspeed is the car's speed,
+  plus the gust in the wrist's column if that's in a wake.
+- **Each tick** moves the hand by an amount that follows from its last climb and that lift alone.
+  More lift never leaves it lower after that tick. Steering changes only the tilt and the stall.
+- **The hand stalls** exactly when it's tilted past 27°, and recovers exactly when it's brought to
+  flat or below. Once a stalled hand has stopped rising, it falls until it reaches the horizon.
+- **The wrist** stays between the horizon and the top of its range, 12 rows up.
+- **The driver** changes speed only while a sign or a truck is placed within the window's first 80
+  columns. The change is 1 km/h in every other tick, toward the limit of a sign that's in the first
+  55 columns. With no such sign, a truck calls for 65, then 105, and then the last limit.
+- **Each object** keeps the smallest gap under any part of the hand, in any tick that the hand is
+  over it. It's scored exactly when the wrist has passed all of it, and that never changes again.
+  That a gap is the rows that you'd count on the screen is only tested.
+- **The score** starts at 0, and is the sum of the scored objects' points in the table above. Each
+  pays once, the score never falls during a trip, and closer is never worth less, short of a touch.
+- **A running trip** goes on by exactly one tick when the timer beats, if the terminal's size is
+  given as at least 80 by 24, and otherwise it pauses. It stands still on the title, in a pause and
+  at home. The trip ends exactly when the car stops, and only then can the best score change.
+
+## What's checked at run time
+- The airspeed is from 0 to 200 km/h, and no number overflows.
 
 ## What's only tested
-- The gaps are the rows that you'd count on the screen, and the score is the sum of their points.
-- The driver obeys each sign, overtakes each truck and gets home with every object scored.
-- The airspeed is the car's speed except in a wake. That it's in range is checked at run time.
+- An onlooker who reads the screen through three whole trips gets the game's score, the label on
+  each object and the counts in the results.
+- Signs and trucks are painted where the driver sees them, for a second before the speed changes.
+  Each sign shows the speed that the driver then does, and its hint's tilt does hold you level.
+- ≈ is over a blast and · over a lull, and the gauges show the air and the lift that the hand gets.
+- On all 48 layouts of signs and trucks, the driver reaches each limit in time, is fast enough in
+  the wakes to keep the airspeed in range, and gets home past the last object. That there are no
+  other layouts is tested on generated seeds.
 - A simple pilot scores well on generated roads, and holding one tilt doesn't.
-- The keys, the gauges and cards, pausing in a small terminal, and putting the terminal back.
+- The keys, the ranks, the title, `--seed`, 25 ticks a second, pausing when the real terminal
+  shrinks, and putting the terminal back.
+
+The colors aren't checked, apart from the hand's.
 
 ## The code
 In src/, `hand`, `car`, `road`, `score`, `trip` and `app` have the rules, and `route` and `scenery`
 make the world. `scene`, `dashboard` and `cards` paint on a `picture`, and `view` has the keys.
+The tests share a `player`, who presses keys and reads the screen, and a `pilot`, who flies.
