@@ -53,6 +53,18 @@ test "a touch shows at once, and the trip goes on" {
   expect player.screen().contains("bump") and player.game.phase is :driving
 }
 
+test "fingers that dip into a silo between two ticks have touched it" {
+  var player = Player()
+  _ = player.press(" ")
+
+  // The fingers are a row above the first silo, and the wrist hasn't reached it.
+  player.drive_until(36)
+  _ = player.press("sssss")
+  _ = player.press("wwwww")
+  player.drive_until(48)
+  expect player.screen().contains("Score 0 ") and player.screen().contains(" bump ")
+}
+
 test "nothing moves on the title or in a pause, not even the wrist" {
   var player = Player()
   expect player.press("w").contains("HAND OUT THE WINDOW")
