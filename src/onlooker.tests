@@ -111,6 +111,7 @@ fn watch_trip(edit player: Player, misjudged_rows: [Int]) -> List<Int> {
     misjudged = misjudged_rows[player.game.trip.car.ticks / 150 % misjudged_rows.size]
     if pilot.next_move(player.game.trip, misjudged) is some(move) {
       _ = player.press(if move is :tilt_up { "w" } else { "s" })
+      onlooker.count_rows(read_pixels(player.frame()), was_traveled)
     }
 
     player.session.advance(40ms)
@@ -149,7 +150,9 @@ fn tally(results: Str, title: Str) -> Int {
 
 test "the score and the results are what an onlooker would count, all the way home" {
   set_time_limit(120s)
-  seed = each(1, 2, 3)
+
+  // On road 34, the closest pass over one object is on a screen that a key draws.
+  seed = each(1, 2, 3, 34)
   var player = Player(seed: seed)
   passed = watch_trip(edit player, [0, 1, -2, 3, 0, 6, 2])
 

@@ -149,6 +149,15 @@ pub spec fn are_marks_in_step(targets: [Target], traveled: Int) -> Bool {
   }
 }
 
+// No object's mark says that the hand has kept farther off than it is right now.
+pub spec fn is_hand_counted(targets: [Target], flier: Hand, traveled: Size) -> Bool {
+  every target in targets {
+    if rows_clear(target.object, flier, traveled) is some(rows) {
+      target.mark is :passing(fewest) and fewest <= rows
+    }
+  }
+}
+
 // An object pays only in the one tick in which it goes from being passed to being scored.
 spec fn payout(before: Mark, after: Mark) -> Int {
   if before is :passing(_) and after is :scored(_) { worth(after) } else { 0 }

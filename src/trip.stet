@@ -3,7 +3,7 @@ import ./car { Car, has_cause_in_view, has_driven_one_tick }
 import ./hand { Airspeed, Hand, Move, is_steered }
 import ./road { Road, is_gust_at_wrist }
 import ./route
-import ./score { Scorecard, are_marks_in_step, is_one_tick_on }
+import ./score { Scorecard, are_marks_in_step, is_hand_counted, is_one_tick_on }
 
 pub const tick_time = 40ms
 
@@ -15,6 +15,9 @@ pub type Trip {
 }
   // No object is skipped, and none is scored before the hand has passed the whole of it.
   claim are_marks_in_step(@card.targets, @car.traveled())
+
+  // Any Trip can be painted, so the player never sees a gap or a touch that wasn't counted.
+  claim is_hand_counted(@card.targets, @hand, @car.traveled())
 
 pub fn Trip.new(seed: Int) -> Trip {
   claim result.card.total() == 0 and result.car.ticks == 0
