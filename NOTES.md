@@ -22,8 +22,8 @@
 6. The car never moves while I can't see the road.
 
 ## Other rules
-- Only the hand counts, from wrist to fingertips, and not the arm. It's measured once in each tick,
-  25 times a second.
+- Only the hand counts, from wrist to fingertips, and not the arm. It's measured in each tick, and
+  after each key that turns it.
 - The wrist turns from -9° to 36°, and stops 12 rows up. Raised fingers can go behind the top of
   the window.
 - A hand with no lift ends up falling 4 rows a second. The top and the bottom of its range stop it

@@ -33,15 +33,15 @@ painted, or of which key does what.
 - **Lift** is tilt times airspeed squared, or nothing in a stall. The airspeed is the car's speed,
   plus the gust in the wrist's column if that's in a wake.
 - **Each tick** moves the hand by an amount that follows from its last climb and that lift alone.
-  More lift never leaves it lower after that tick. Steering changes only the tilt and the stall.
+  More lift never leaves it lower after that tick. Steering only turns the wrist.
 - **The hand stalls** exactly when it's tilted past 27°, and recovers exactly when it's brought to
   flat or below. Once a stalled hand has stopped rising, it falls until it reaches the horizon.
 - **The wrist** stays between the horizon and the top of its range, 12 rows up.
 - **The driver** changes speed only while a sign or a truck is placed within the window's first 80
   columns. The change is 1 km/h in every other tick, toward the limit of a sign that's in the first
   55 columns. With no such sign, a truck calls for 65, then 105, and then the last limit.
-- **Each object** keeps the smallest gap under any part of the hand, in any tick that the hand is
-  over it. It's scored exactly when the wrist has passed all of it, and that never changes again.
+- **Each object** keeps the smallest gap under any part of the hand, after any tick or key.
+  It's scored exactly when the wrist has passed all of it, and that never changes again.
   That a gap is the rows that you'd count on the screen is only tested.
 - **The score** starts at 0, and is the sum of the scored objects' points in the table above. Each
   pays once, the score never falls during a trip, and closer is never worth less, short of a touch.

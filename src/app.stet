@@ -1,6 +1,6 @@
 // A sitting at the game: the trip in hand, whether it's running, and the best score so far.
-import ./hand { Move, is_steered }
-import ./trip { Trip, is_one_tick_later }
+import ./hand { Move }
+import ./trip { Trip, is_one_move_later, is_one_tick_later }
 
 pub type Phase = title | driving | paused | arrived
 
@@ -40,12 +40,13 @@ pub fn App.start_trip(edit self, seed: Int) {
 pub fn App.steer(edit self, move: Move) {
   // The player controls only the tilt.
   claim @trip.hand.height == old @trip.hand.height and @trip.hand.climb == old @trip.hand.climb
-  claim @trip.car == old @trip.car and @trip.card == old @trip.card and @trip.road == old @trip.road
+  claim @trip.car == old @trip.car and @trip.road == old @trip.road
+  claim @trip.card.total() == (old @trip).card.total()
   claim @phase == old @phase and @seed == old @seed and @best_score == old @best_score
 
   // A key always works on a running trip, and only there.
   claim if @phase is :driving {
-    is_steered(old @trip.hand, @trip.hand, move)
+    is_one_move_later(old @trip, @trip, move)
   } else {
     @trip == old @trip
   }

@@ -66,7 +66,7 @@ pub fn rows_clear(object: Object, flier: Hand, traveled: Size) -> Int? {
 // `passing` and `scored` hold the fewest rows that have been left clear.
 pub type Mark = ahead | passing(Int) | scored(Int)
 
-// Returns the mark after a tick in which `clear` rows are clear, or the hand isn't over the object.
+// Returns the mark once `clear` rows have been seen to be clear, or the hand to be elsewhere.
 pub fn Mark.after(self, clear: Int?) -> Mark {
   // A score is final, and is only given once the hand has been over the object and has left it.
   claim if self is :scored(_) { result == self }
@@ -134,7 +134,7 @@ pub fn Scorecard.passed_count(self) -> Int { @targets.count(target => target.mar
 pub fn Scorecard.best_possible(self) -> Int { best_points * @targets.size }
 
 // Each target is the same object as before, and has seen the hand once more, at this place.
-pub spec fn is_one_tick_on(before: [Target], after: [Target], flier: Hand, traveled: Size) -> Bool {
+pub spec fn has_seen_hand(before: [Target], after: [Target], flier: Hand, traveled: Size) -> Bool {
   after.size == before.size and every i in 0..before.size {
     after[i].object == before[i].object
       and after[i].mark == before[i].mark.after(rows_clear(before[i].object, flier, traveled))
@@ -164,7 +164,7 @@ spec fn payout(before: Mark, after: Mark) -> Int {
 }
 
 pub fn Scorecard.observe(edit self, flier: Hand, traveled: Size) {
-  claim is_one_tick_on(old @targets, @targets, flier, traveled)
+  claim has_seen_hand(old @targets, @targets, flier, traveled)
   claim @total()
     == (old self).total()
       + range_list(0, @targets.size).sum(i => payout((old @targets)[i].mark, @targets[i].mark))

@@ -3,7 +3,7 @@ import ./car { Car, has_cause_in_view, has_driven_one_tick }
 import ./hand { Airspeed, Hand, Move, is_steered }
 import ./road { Road, is_gust_at_wrist }
 import ./route
-import ./score { Scorecard, are_marks_in_step, is_hand_counted, is_one_tick_on }
+import ./score { Scorecard, are_marks_in_step, is_hand_counted, has_seen_hand }
 
 pub const tick_time = 40ms
 
@@ -45,10 +45,23 @@ pub fn Trip.airspeed(self) -> Airspeed {
 
 pub fn Trip.is_over(self) -> Bool { @car.speed == 0 }
 
+// The wrist has turned, and every object has seen where that left the fingers. Nothing else has
+// changed.
+pub spec fn is_one_move_later(before: Trip, after: Trip, move: Move) -> Bool {
+  after.road == before.road
+    and after.car == before.car
+    and is_steered(before.hand, after.hand, move)
+    and has_seen_hand(before.card.targets, after.card.targets, after.hand, after.car.traveled())
+}
+
 pub fn Trip.steer(edit self, move: Move) {
-  claim is_steered(old @hand, @hand, move)
+  claim is_one_move_later(old self, self, move)
+
+  // No key wins or loses points on the spot.
+  claim @card.total() == (old @card).total()
 
   @hand.steer(move)
+  @card.observe(@hand, @car.traveled())
 }
 
 // The car has driven once, the hand has flown once on the airspeed that the gauge now shows, and
@@ -57,7 +70,7 @@ pub spec fn is_one_tick_later(before: Trip, after: Trip) -> Bool {
   after.road == before.road
     and has_driven_one_tick(before.car, after.car, after.road)
     and after.hand == before.hand.flown(after.airspeed())
-    and is_one_tick_on(before.card.targets, after.card.targets, after.hand, after.car.traveled())
+    and has_seen_hand(before.card.targets, after.card.targets, after.hand, after.car.traveled())
 }
 
 pub fn Trip.tick(edit self) {

@@ -62,7 +62,7 @@ test "fingers that dip into a silo between two ticks have touched it" {
   _ = player.press("sssss")
   _ = player.press("wwwww")
   player.drive_until(48)
-  expect player.screen().contains("Score 0 ") and player.screen().contains(" bump ")
+  expect player.screen().contains("Score 0 ") and player.screen().contains(" bump")
 }
 
 test "nothing moves on the title or in a pause, not even the wrist" {
