@@ -106,6 +106,21 @@ test "shrinking the terminal pauses the trip until the player is ready" {
   expect player.screen().contains("PAUSED") and player.game.trip.car.ticks == 0
 }
 
+test "Enter in a terminal that's too small doesn't throw away the instructions or the results" {
+  var player = Player()
+  if each(false, true) {
+    player.game.resume()
+    player.drive_until(9_999)
+  }
+
+  before = player.screen()
+  player.resize((70, 24))
+  _ = player.press("\r")
+  player.wait(5)
+  player.resize((80, 24))
+  expect player.screen() == before
+}
+
 test "any size of terminal can be drawn on" {
   (columns, rows) = (each(0, 1, 80, 81, 300), each(0, 1, 24, 25, 90))
   var player = Player((columns, rows))
