@@ -12,6 +12,13 @@ import ./trip { tick_time }
 
 const screen_rows = header_rows + scene_rows + door_rows
 
+spec fn is_as_left(before: App, after: App) -> Bool {
+  after.trip == before.trip
+    and after.seed == before.seed
+    and after.best_score == before.best_score
+    and (after.phase == before.phase or (before.phase is :driving and after.phase is :paused))
+}
+
 // This runs again after every key or timer, so it changes the state only inside a handler.
 //
 // The terminal's size is passed in because `ui.with_size` gives the last frame's, which would let a
@@ -26,6 +33,9 @@ pub fn show(edit game: App, size: (Int, Int)) {
   claim after ui.every(_, _) returned true { App.tick called }
   claim if size.0 >= 80 and size.1 >= 24 { ui.canvas called }
   claim never uses trip.Trip.tick except [App.tick]
+
+  // Whatever is pressed while the game can't be seen, the player finds it as it was, or paused.
+  claim if not (size.0 >= 80 and size.1 >= 24) { is_as_left(old game, game) }
 
   (columns, rows) = size
   has_room = columns >= window_columns and rows >= screen_rows
