@@ -32,7 +32,7 @@
 - Every road has three villages and three trucks. The driver slows to 65 km/h behind a truck, and
   overtakes at 105 whatever the limit.
 - A wider terminal shows more of the road ahead, and the driver behaves the same. One that's too
-  small pauses the trip, and the player has to resume it.
+  small pauses the trip, and takes no key but Q. The player has to resume once it's large enough.
 - The rank at home goes by the share of the possible points: a wet sock, then a hen from 20%, a paper
   plane from 40%, a crop duster from 60% and a swallow from 75%.
 - The results count each object once: as skimmed (0 rows clear), close (1 to 3), too far or bumped.

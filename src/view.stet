@@ -39,7 +39,8 @@ pub fn show(edit game: App, size: (Int, Int)) {
 
   (columns, rows) = size
   has_room = columns >= window_columns and rows >= screen_rows
-  handle_keys(edit game)
+  if is_letter_pressed('q') { ui.quit() }
+  if has_room { handle_keys(edit game) }
   if game.phase is :driving and ui.every("tick", tick_time) { game.tick(has_room) }
 
   if has_room {
@@ -50,7 +51,6 @@ pub fn show(edit game: App, size: (Int, Int)) {
 }
 
 fn handle_keys(edit game: App) {
-  if is_letter_pressed('q') { ui.quit() }
   match game.phase {
     :title | :paused => {
       if ui.is_pressed(:char(' ')) or ui.is_pressed(:enter) or is_letter_pressed('p') {

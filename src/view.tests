@@ -121,6 +121,12 @@ test "Enter in a terminal that's too small doesn't throw away the instructions o
   expect player.screen() == before
 }
 
+test "Q quits in a terminal that's too small" {
+  var player = Player((70, 24))
+  _ = player.press("q")
+  expect player.session.has_quit()
+}
+
 test "any size of terminal can be drawn on" {
   (columns, rows) = (each(0, 1, 80, 81, 300), each(0, 1, 24, 25, 90))
   var player = Player((columns, rows))
