@@ -1,6 +1,7 @@
 // These tests run the real main on a fake terminal. Time is simulated, so waiting takes no time.
 import sockets { FakeSignals }
 import system { FakeEnv, FakeLog, FakeStdin, FakeStdout }
+import tasks
 import unix { FakeTerminal }
 import extra/tui
 import ./player { Player }
@@ -75,4 +76,32 @@ test "the real terminal's size is what pauses the trip" {
 
   Stdin.after(4s, "q")
   expect main() == 0 and last_screen().contains("PAUSED")
+}
+
+// A terminal that takes no output between these times, as when a connection hangs.
+type Hanging { from: MonotonicTime, until: MonotonicTime }
+
+Hanging is Stdout {
+  fn write(self, data: [u8]) { Stdout.write(data) }
+  fn flush(self) -> Stdout.flush { Stdout.flush() }
+
+  fn write_unbuffered(self, data: [u8], more_ms: Int) -> Stdout.write_unbuffered {
+    now = Clock.monotonic()
+    if @from <= now < @until { _ = tasks.sleep(@until - now) }
+    Stdout.write_unbuffered(data, more_ms)
+  }
+}
+
+fn run_with_hang(from: Duration, until: Duration) {
+  start = Clock.monotonic()
+  with Stdout = Hanging { from: start + from, until: start + until } { expect main() == 0 }
+}
+
+test "the trip pauses while the terminal is frozen" {
+  run_as_written()
+  Env.arguments = ["--seed", "1"]
+  Stdin.after(1s, " ")
+  Stdin.after(43s, "q")
+  run_with_hang(from: 2s, until: 42s)
+  expect last_screen().contains("Car 90 km/h") and last_screen().contains("PAUSED")
 }
