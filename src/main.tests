@@ -4,7 +4,7 @@ import system { FakeEnv, FakeLog, FakeStdin, FakeStdout }
 import tasks
 import unix { FakeTerminal }
 import extra/tui
-import ./player { Player }
+import ./player { Key, Player }
 
 with Env = FakeEnv.new(),
   Log = FakeLog.new(),
@@ -104,4 +104,46 @@ test "the trip pauses while the terminal is frozen" {
   Stdin.after(43s, "q")
   run_with_hang(from: 2s, until: 42s)
   expect last_screen().contains("Car 90 km/h") and last_screen().contains("PAUSED")
+}
+
+type Ticks = Int where 1 <= it <= 40
+type Tenths = Int where 0 <= it <= 40
+type Keys = List<Key> where it.size <= 6
+
+test "after any freeze the trip is paused just where it froze, whatever was pressed meanwhile" (
+  ticks: Ticks,
+  tenths: Tenths,
+  keys: Keys,
+) {
+  run_as_written()
+  from = 1s + 40ms * ticks - 20ms
+  until = from + 1s + 100ms * tenths
+  Env.arguments = ["--seed", "1"]
+  Stdin.after(1s, " ")
+  for i, key in keys { Stdin.after(from + 600ms + 60ms * i, key.bytes) }
+  Stdin.after(until + 1s, "q")
+  run_with_hang(from, until)
+
+  var player = Player()
+  _ = player.press(" ")
+  player.wait(ticks)
+  expect last_screen() == player.press("p")
+}
+
+test "a terminal that's only slow doesn't pause the trip, or lose a key" {
+  run_as_written()
+  Stdin.after(1s, " ")
+  Stdin.after(2200ms, "w")
+  Stdin.after(3s, "q")
+  run_with_hang(from: 2s, until: 2300ms)
+  expect last_screen().contains("Tilt 9°") and not last_screen().contains("PAUSED")
+}
+
+test "after a freeze, the player can drive on" {
+  run_as_written()
+  Stdin.after(1s, " ")
+  Stdin.after(5s, "p")
+  Stdin.after(6s, "q")
+  run_with_hang(from: 2s, until: 4s)
+  expect not last_screen().contains("PAUSED")
 }

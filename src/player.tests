@@ -5,6 +5,15 @@ import extra/tui { Frame }
 import ./app { App }
 import ./view
 
+// Keys for a test to draw from.
+pub table Key | bytes: Str {
+  space   | " "
+  enter   | "\r"
+  pause   | "p"
+  again   | "r"
+  higher  | "w"
+}
+
 pub data Player { game: App, session: ui.Session, size: (Int, Int) }
 
 // At the title.

@@ -1,4 +1,4 @@
-import ./player { Player }
+import ./player { Key, Player }
 
 const up = "\x1b[A"
 const down = "\x1b[B"
@@ -168,14 +168,6 @@ type Act = key(Key) | wait | resize(Columns, Rows)
 type Columns = Int where 78 <= it <= 81
 type Rows = Int where 22 <= it <= 25
 type Acts = List<Act> where it.size <= 40
-
-table Key | bytes: Str {
-  space   | " "
-  enter   | "\r"
-  pause   | "p"
-  again   | "r"
-  higher  | "w"
-}
 
 test "the car moves just when the road is on the screen, with no card over it" (acts: Acts) {
   var player = Player()
