@@ -33,6 +33,8 @@
   overtakes at 105 whatever the limit.
 - A wider terminal shows more of the road ahead, and the driver behaves the same. One that's too
   small pauses the trip, and takes no key but Q. The player has to resume once it's large enough.
+- A terminal that takes no output for 0.4 s, as on a hung connection, is treated like one that's too
+  small, until 0.3 s after it recovers.
 - The rank at home goes by the share of the possible points: a wet sock, then a hen from 20%, a paper
   plane from 40%, a crop duster from 60% and a swallow from 75%.
 - The results count each object once: as skimmed (0 rows clear), close (1 to 3), too far or bumped.

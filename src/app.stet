@@ -54,7 +54,7 @@ pub fn App.steer(edit self, move: Move) {
   if @phase is :driving { @trip.steer(move) }
 }
 
-// A terminal that's too small to show the road pauses the trip.
+// A terminal that isn't showing the road pauses the trip.
 pub fn App.tick(edit self, is_road_visible: Bool) {
   spec is_running = old @phase == :driving and is_road_visible
   claim if is_running { is_one_tick_later(old @trip, @trip) } else { @trip == old @trip }

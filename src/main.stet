@@ -7,6 +7,7 @@ import screen_io { ScreenIo }
 import terminal
 import extra/term_ui as ui
 import ./app { App }
+import ./freeze
 import ./route
 import ./view
 
@@ -23,13 +24,19 @@ Options is cli.Cli { seed as "--seed N" }
 // How long the program has to finish after a signal such as SIGTERM.
 const time_to_stop = 5s
 
+fn run_view(edit game: App) -> ui.Ending {
+  options = ui.Options { uses_mouse: false }
+  ui.run(edit game, options, (edit draft, edit provider) => with ui.View = edit provider {
+    view.show(edit draft, ScreenIo.size(), freeze.is_frozen())
+  })
+}
+
 // Takes over the terminal, runs the view until it ends, and then puts the terminal back.
 fn run_on_screen(edit game: App) -> ui.Ending {
   (ending, received) = terminal.full_screen(time_to_stop, screen => with ScreenIo = screen.io() {
-    options = ui.Options { uses_mouse: false }
-    ui.run(edit game, options, (edit draft, edit provider) => with ui.View = edit provider {
-      view.show(edit draft, ScreenIo.size())
-    })
+    with freeze.Frames = freeze.Outbox.new() {
+      with ScreenIo = freeze.Watched {} { run_view(edit game) }
+    }
   })
 
   // If a signal stopped the program, it exits by that signal once main has returned.

@@ -7,11 +7,11 @@ import ./view
 
 // Keys for a test to draw from.
 pub table Key | bytes: Str {
-  space   | " "
-  enter   | "\r"
-  pause   | "p"
-  again   | "r"
-  higher  | "w"
+  space       | " "
+  enter       | "\r"
+  pause       | "p"
+  again       | "r"
+  higher      | "w"
 }
 
 pub data Player { game: App, session: ui.Session, size: (Int, Int) }
@@ -26,7 +26,9 @@ pub fn Player.new(size: (Int, Int) = (80, 24), seed: Int = 1) -> Player {
 pub fn Player.frame(edit self) -> Frame {
   edit game = @game
   size = @size
-  @session.render((edit provider) => with ui.View = edit provider { view.show(edit game, size) })
+  @session.render((edit provider) => with ui.View = edit provider {
+    view.show(edit game, size, is_frozen: false)
+  })
 }
 
 pub fn Player.screen(edit self) -> Text { @frame().text() }

@@ -1,9 +1,10 @@
 // What the screen shows, and what each key does.
 import extra/term_ui as ui
 import extra/tui { Frame }
-import ./app { App }
+import ./app { App, Phase }
 import ./cards
 import ./dashboard { door_rows, header_rows }
+import ./hand { Move }
 import ./picture { Picture }
 import ./road { window_columns }
 import ./route
@@ -23,11 +24,13 @@ spec fn is_as_left(before: App, after: App) -> Bool {
 //
 // The terminal's size is passed in because `ui.with_size` gives the last frame's, which would let a
 // tick through just after the terminal shrinks.
-pub fn show(edit game: App, size: (Int, Int)) {
+pub fn show(edit game: App, size: (Int, Int), is_frozen: Bool) {
+  spec can_be_seen = size.0 >= 80 and size.1 >= 24 and not is_frozen
+
   // The trip moves only on a beat of the timer, once, and is told truly whether the road shows.
   claim App.tick.calls.size <= 1
   claim before App.tick(_, is_road_visible) {
-    ui.every returned true and is_road_visible == (size.0 >= 80 and size.1 >= 24)
+    ui.every returned true and is_road_visible == can_be_seen
   }
 
   claim after ui.every(_, _) returned true { App.tick called }
@@ -35,13 +38,16 @@ pub fn show(edit game: App, size: (Int, Int)) {
   claim never uses trip.Trip.tick except [App.tick]
 
   // Whatever is pressed while the game can't be seen, the player finds it as it was, or paused.
-  claim if not (size.0 >= 80 and size.1 >= 24) { is_as_left(old game, game) }
+  claim if not can_be_seen { is_as_left(old game, game) }
 
   (columns, rows) = size
   has_room = columns >= window_columns and rows >= screen_rows
+  is_visible = has_room and not is_frozen
   if is_letter_pressed('q') { ui.quit() }
-  if has_room { handle_keys(edit game) }
-  if game.phase is :driving and ui.every("tick", tick_time) { game.tick(has_room) }
+
+  // Listen even while hidden: a key only gets here if the last pass asked for it.
+  if pressed_command(game.phase) is some(command) and is_visible { obey(edit game, command) }
+  if game.phase is :driving and ui.every("tick", tick_time) { game.tick(is_visible) }
 
   if has_room {
     ui.canvas((edit frame) => draw(edit frame, game))
@@ -50,24 +56,38 @@ pub fn show(edit game: App, size: (Int, Int)) {
   }
 }
 
-fn handle_keys(edit game: App) {
-  match game.phase {
+type Command = resume | steer(Move) | pause | new_road | same_road
+
+fn pressed_command(phase: Phase) -> Command? {
+  match phase {
     :title | :paused => {
       if ui.is_pressed(:char(' ')) or ui.is_pressed(:enter) or is_letter_pressed('p') {
-        game.resume()
+        return :resume
       }
     }
     :driving => {
-      if ui.is_pressed(:up) or is_letter_pressed('w') { game.steer(:tilt_up) }
-      if ui.is_pressed(:down) or is_letter_pressed('s') { game.steer(:tilt_down) }
-      if ui.is_pressed(:char(' ')) { game.steer(:flatten) }
-      if is_letter_pressed('p') { game.pause() }
+      if ui.is_pressed(:up) or is_letter_pressed('w') { return :steer(:tilt_up) }
+      if ui.is_pressed(:down) or is_letter_pressed('s') { return :steer(:tilt_down) }
+      if ui.is_pressed(:char(' ')) { return :steer(:flatten) }
+      if is_letter_pressed('p') { return :pause }
     }
     // Space does nothing here, so that a last try at flying can't dismiss the results.
     :arrived => {
-      if ui.is_pressed(:enter) { game.start_trip(route.random_seed()) }
-      if is_letter_pressed('r') { game.start_trip(game.seed) }
+      if ui.is_pressed(:enter) { return :new_road }
+      if is_letter_pressed('r') { return :same_road }
     }
+  }
+
+  none
+}
+
+fn obey(edit game: App, command: Command) {
+  match command {
+    :resume => game.resume()
+    :steer(move) => game.steer(move)
+    :pause => game.pause()
+    :new_road => game.start_trip(route.random_seed())
+    :same_road => game.start_trip(game.seed)
   }
 }
 
