@@ -20,7 +20,7 @@ const grass: Color = 70
 const asphalt: Color = 239
 const white: Color = 231
 const steel: Color = 250
-const foam: Color = 195
+const turbulence: Color = 17  // dark, since with 16 colors anything pale can be the sky's color
 const skin: Color = 216
 const sleeve: Color = 161
 
@@ -119,7 +119,7 @@ fn paint_wake(edit scene: Picture, truck: Truck, traveled: Int, ticks: Int) {
   for x, gust in truck.wake {
     (mark, spacing) = if gust > 0 { ("≈", 3) } else { ("·", 5) }
     for row in 0..scene_rows - 1 {
-      if (row + 2 * x + ticks / 4) % spacing == 0 { scene.write(left + x, row, mark, foam) }
+      if (row + 2 * x + ticks / 4) % spacing == 0 { scene.write(left + x, row, mark, turbulence) }
     }
   }
 }
