@@ -14,7 +14,12 @@ pub type App {
   claim (@phase is :arrived) == @trip.is_over()
   claim if @phase is :arrived { @best_score >= @trip.card.total() }
 
-pub fn App.new(seed: Int) -> App { App { seed, trip: Trip.new(seed) } }
+pub fn App.new(seed: Int) -> App {
+  claim result.seed == seed and result.phase is :title and result.best_score == 0
+  claim result.trip == Trip.new(seed)
+
+  App { seed, trip: Trip.new(seed) }
+}
 
 // Sets off from the title, or carries on after a pause.
 pub fn App.resume(edit self) {
@@ -33,6 +38,10 @@ pub fn App.pause(edit self) {
 
 pub fn App.start_trip(edit self, seed: Int) {
   claim @seed == seed and @phase is :driving and @best_score == old @best_score
+
+  // It's the road that the results will name, and nothing is left of the last trip.
+  claim @trip == Trip.new(seed)
+  claim @trip.card.total() == 0
 
   self = App { seed, trip: Trip.new(seed), phase: :driving, best_score: @best_score }
 }
