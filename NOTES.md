@@ -10,11 +10,21 @@
   scores nothing, and the trip goes on.
 - "Rows left clear above it" is measured in each column, from the object's outline as it's drawn,
   and not from its highest point.
+- Only the hand counts, so the arm passes through the scenery freely. Should it bump too?
+- The game can only tell that a terminal is frozen once the buffers on the way to it are full. That
+  takes about a second locally, and may take much longer over a network. The car drives on until
+  then. Is that enough, or should the terminal have to confirm each frame?
+- After Ctrl-Z and `fg`, the trip goes on at once from where it stopped. Should it wait in a pause?
+- A stalled hand's "Flatten your hand with Space" stays up in a pause, where Space only resumes, and
+  at home, where it does nothing. Should the advice be hidden there?
+- A wide object's points can be read for only a third of a second before they slide off the left
+  edge. Should they stay longer?
 
 ## Rules that must always hold
 1. My lift comes from my tilt and the airspeed right now. Nothing else pushes my hand, and a wake
    only shakes it by changing the airspeed.
-2. Too much tilt stalls my hand, and it stays stalled until I flatten it. Flattening always works.
+2. Too much tilt stalls my hand, and it stays stalled until I flatten it. Flattening always works
+   while the trip is running.
 3. The driver never changes speed unless a sign or a truck is on my screen.
 4. Each object scores once, by the fewest rows that I left clear above it, and closer is never
    worth less unless I touch it.
@@ -35,6 +45,7 @@
   small pauses the trip, and takes no key but Q. The player has to resume once it's large enough.
 - A terminal that takes no output for 0.4 s, as on a hung connection, is treated like one that's too
   small, until 0.3 s after it recovers.
+- Space, Enter and P all set off from the title, and drive on from a pause.
 - The rank at home goes by the share of the possible points: a wet sock, then a hen from 20%, a paper
   plane from 40%, a crop duster from 60% and a swallow from 75%.
 - The results count each object once: as skimmed (0 rows clear), close (1 to 3), too far or bumped.

@@ -45,16 +45,18 @@ painted, or of which key does what.
   That a gap is the rows that you'd count on the screen is only tested.
 - **The score** starts at 0, and is the sum of the scored objects' points in the table above. Each
   pays once, the score never falls during a trip, and closer is never worth less, short of a touch.
-- **A running trip** goes on by exactly one tick when the timer beats, if the terminal's size is
-  given as at least 80 by 24, and otherwise it pauses. It stands still on the title, in a pause and
-  at home. The trip ends exactly when the car stops, and only then can the best score change.
+- **A running trip** goes on by exactly one tick when the timer beats. It stands still on the title,
+  in a pause and at home. It ends exactly when the car stops, and only then can the best score
+  change. That the timer does beat is only tested.
+- **While the terminal is frozen or under 80 by 24,** a running trip pauses at the next beat, and
+  nothing else in the game changes, whatever is pressed. Noticing either is only tested.
 
 ## What's checked at run time
 - The airspeed is from 0 to 200 km/h, and no number overflows.
 
 ## What's only tested
-- An onlooker who reads the screen through three whole trips gets the game's score, the label on
-  each object and the counts in the results.
+- An onlooker who reads the screen after every tick and key of four whole trips gets the game's
+  score, the label on each object and the counts in the results.
 - Signs and trucks are painted where the driver sees them, for a second before the speed changes.
   Each sign shows the speed that the driver then does, and its hint's tilt does hold you level.
 - ≈ is over a blast and · over a lull, and the gauges show the air and the lift that the hand gets.
@@ -63,11 +65,12 @@ painted, or of which key does what.
   other layouts is tested on generated seeds.
 - A simple pilot scores well on generated roads, and holding one tilt doesn't.
 - The keys, the ranks, the title, `--seed`, 25 ticks a second, pausing when the real terminal
-  shrinks, and putting the terminal back.
-
-The colors aren't checked, apart from the hand's.
+  shrinks or stops taking output, and putting the terminal back.
+- With only 16 colors, no writing, wake or outline is the color of what's behind it. How well they
+  stand out isn't checked.
 
 ## The code
 In src/, `hand`, `car`, `road`, `score`, `trip` and `app` have the rules, and `route` and `scenery`
 make the world. `scene`, `dashboard` and `cards` paint on a `picture`, and `view` has the keys.
-The tests share a `player`, who presses keys and reads the screen, and a `pilot`, who flies.
+`freeze` notices a terminal that has stopped taking output. The tests share a `player`, who presses
+keys and reads the screen, and a `pilot`, who flies.
