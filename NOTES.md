@@ -1,19 +1,6 @@
 # Notes
 
 ## Open questions
-- The spec says that lift follows from angle and airspeed, and also that a stall lasts until the
-  hand is flattened, so one angle can give two lifts. The stall is taken to be the one exception:
-  a stalled hand has no lift at all.
-- "Slowing for villages and passing trucks" may mean that the driver slows for trucks, or passes
-  them. The driver does both: slows behind each truck, and then overtakes it through its wake.
-- The spec doesn't say what touching the scenery does. The flight is only pretend, so that object
-  scores nothing, and the trip goes on.
-- "Rows left clear above it" is measured in each column, from the object's outline as it's drawn,
-  and not from its highest point.
-- Only the hand counts, so the arm passes through the scenery freely. Should it bump too?
-- The game can only tell that a terminal is frozen once the buffers on the way to it are full. That
-  takes about a second locally, and may take much longer over a network. The car drives on until
-  then. Is that enough, or should the terminal have to confirm each frame?
 - After Ctrl-Z and `fg`, the trip goes on at once from where it stopped. Should it wait in a pause?
 - A stalled hand's "Flatten your hand with Space" stays up in a pause, where Space only resumes, and
   at home, where it does nothing. Should the advice be hidden there?
@@ -29,22 +16,27 @@
 4. Each object scores once, by the fewest rows that I left clear above it, and closer is never
    worth less unless I touch it.
 5. My hand can't fly out of the top of the window, or fall out of the bottom.
-6. The car never moves while I can't see the road.
+6. The car never moves while I can't see the road, except until a freeze can be noticed. README.md
+   gives that limit.
 
 ## Other rules
-- Only the hand counts, from wrist to fingertips, and not the arm. It's measured in each tick, and
-  after each key that turns it.
+- A stalled hand has no lift at all. That's the one exception to rule 1.
+- Only the hand counts, from wrist to fingertips, and the arm never bumps. The hand is measured in
+  each tick, and after each key that turns it.
+- Rows clear are counted in each column, from the object's outline as it's drawn.
+- A touched object scores nothing, and the trip goes on.
 - The wrist turns from -9° to 36°, and stops 12 rows up. Raised fingers can go behind the top of
   the window.
 - A hand with no lift ends up falling 4 rows a second. The top and the bottom of its range stop it
   dead, so it keeps no climb from before.
 - Clouds, hills, signs and trucks can't be touched, and don't score.
 - Every road has three villages and three trucks. The driver slows to 65 km/h behind a truck, and
-  overtakes at 105 whatever the limit.
+  then overtakes it at 105 whatever the limit.
 - A wider terminal shows more of the road ahead, and the driver behaves the same. One that's too
   small pauses the trip, and takes no key but Q. The player has to resume once it's large enough.
-- A terminal that takes no output for 0.4 s, as on a hung connection, is treated like one that's too
-  small, until 0.3 s after it recovers.
+- A terminal counts as frozen once it has taken no output for 0.4 s, as on a hung connection, and
+  doesn't have to confirm frames. It's treated like one that's too small, until 0.3 s after it
+  recovers.
 - Space, Enter and P all set off from the title, and drive on from a pause.
 - The rank at home goes by the share of the possible points: a wet sock, then a hen from 20%, a paper
   plane from 40%, a crop duster from 60% and a swallow from 75%.

@@ -27,6 +27,10 @@ Each object scores once, when you've passed it, by the fewest rows that you left
 |-|-|-|-|-|-|
 | Points | 100 | 50 | 25 | 10 | 0 |
 
+A terminal that's too small or frozen pauses the trip. It counts as frozen once it stops taking
+output, so the car drives on until the buffers fill. That takes about a second locally, and may take
+longer over a network.
+
 ## What's proved
 The proofs are about the game's state, in calls that don't panic. Nothing is proved of what's
 painted, or of which key does what.
