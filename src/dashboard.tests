@@ -95,3 +95,59 @@ test "the tilt that a hint gives does hold you level, and better than any other"
 test "on the highway 3° sinks gently, and 6° soars" {
   expect -2.0 < rise(:highway, 3) < -1.0 and rise(:highway, 6) > 4.0
 }
+
+// Expects the top line to have just these words before the bar for the way home.
+fn expect_top_line(edit player: Player, words: Str) {
+  expect player.screen().lines()[0].cut_text("●").0.replace("━", "").words().list().join(" ")
+    == words
+}
+
+// Drives until the trip is this old.
+fn drive_to(edit player: Player, time: Duration) {
+  while 40ms * player.game.trip.car.ticks < time { player.game.tick(true) }
+}
+
+test "the top line keeps the last object's result until the next is scored" {
+  var player = Player()
+  _ = player.press(" ")
+  for (time, words) in [
+    (3s, "Score 0"),
+    (5s, "Score 100 Last: +100"),
+    (6500ms, "Score 110 Last: +10"),
+    (8s, "Score 160 Last: +50"),
+    (10s, "Score 160 Last: far"),
+  ] {
+    drive_to(edit player, time)
+    expect_top_line(edit player, words)
+  }
+}
+
+test "a bump reaches the top line only once the wrist has passed the object" {
+  var player = Player()
+  _ = player.press(" ")
+  drive_to(edit player, 35_400ms)
+  expect player.game.trip.card.targets[17].mark is :passing(rows) and rows < 0
+  expect player.screen().contains(" bump ")
+  while player.game.trip.card.passed_count() == 17 {
+    expect_top_line(edit player, "Score 425 Last: +100")
+    player.wait(1)
+  }
+
+  expect_top_line(edit player, "Score 425 Last: bump")
+}
+
+test "the last result stays through a pause and at home, and a new trip has none" {
+  var player = Player()
+  expect_top_line(edit player, "Score 0")
+  _ = player.press(" ")
+  drive_to(edit player, 5s)
+  _ = player.press("p")
+  player.wait(50)
+  expect_top_line(edit player, "Score 100 Last: +100")
+
+  _ = player.press("p")
+  player.drive_until(9_999)
+  expect_top_line(edit player, "Score 885 Last: bump")
+  _ = player.press(each("r", "\r"))
+  expect_top_line(edit player, "Score 0")
+}
