@@ -103,6 +103,12 @@ table label_for(rows_clear: Int) -> Str {
   else   => " bump "
 }
 
+// However long ago the last object was passed, its result can still be read.
+fn expect_last_result(screen: Str, passed: [Int]) {
+  shown = screen.lines()[0].cut_text(" Last: ").1.map(rest => copy rest.cut(' ').0)
+  expect shown == passed.last().map(rows => label_for(rows).trim().replace("!", ""))
+}
+
 // Flies a whole trip by the keys and the timer. Returns the fewest rows clear above each object.
 fn watch_trip(edit player: Player, misjudged_rows: [Int]) -> List<Int> {
   var onlooker = Onlooker {}, passed = List<Int>(), score = 0, was_traveled = 0
@@ -110,7 +116,7 @@ fn watch_trip(edit player: Player, misjudged_rows: [Int]) -> List<Int> {
   while player.game.phase is :driving {
     misjudged = misjudged_rows[player.game.trip.car.ticks / 150 % misjudged_rows.size]
     if pilot.next_move(player.game.trip, misjudged) is some(move) {
-      _ = player.press(if move is :tilt_up { "w" } else { "s" })
+      expect_last_result(player.press(if move is :tilt_up { "w" } else { "s" }), passed)
       onlooker.count_rows(read_pixels(player.frame()), was_traveled)
     }
 
@@ -132,6 +138,7 @@ fn watch_trip(edit player: Player, misjudged_rows: [Int]) -> List<Int> {
     }
 
     expect number_after(screen, "Score") == score
+    expect_last_result(screen, passed)
     was_traveled = traveled
   }
 
@@ -160,6 +167,7 @@ test "the score and the results are what an onlooker would count, all the way ho
   expect [-1, 0, 1, 2, 3, 4].all(rows => passed.has(rows))
 
   results = player.screen()
+  expect_last_result(results, passed)
   score = passed.sum(rows => [100, 50, 25, 10].get(rows) else 0)
   expect results.contains(
     "You scored {score.with_commas()} of {(100 * passed.size).with_commas()} on road {seed}."
