@@ -4,8 +4,6 @@
 - After Ctrl-Z and `fg`, the trip goes on at once from where it stopped. Should it wait in a pause?
 - A stalled hand's "Flatten your hand with Space" stays up in a pause, where Space only resumes, and
   at home, where it does nothing. Should the advice be hidden there?
-- A wide object's points can be read for only a third of a second before they slide off the left
-  edge. Should they stay longer?
 
 ## Rules that must always hold
 1. My lift comes from my tilt and the airspeed right now. Nothing else pushes my hand, and a wake
@@ -18,6 +16,7 @@
 5. My hand can't fly out of the top of the window, or fall out of the bottom.
 6. The car never moves while I can't see the road, except until a freeze can be noticed. README.md
    gives that limit.
+7. The last result on the top line is always what the last scored object really earned.
 
 ## Other rules
 - A stalled hand has no lift at all. That's the one exception to rule 1.

@@ -27,6 +27,9 @@ Each object scores once, when you've passed it, by the fewest rows that you left
 |-|-|-|-|-|-|
 | Points | 100 | 50 | 25 | 10 | 0 |
 
+The top line keeps the last object's result, such as "Last: +50", "Last: far" or "Last: bump", until
+the next is scored. A new trip starts with none.
+
 A terminal that's too small or frozen pauses the trip. It counts as frozen once it stops taking
 output, so the car drives on until the buffers fill. That takes about a second locally, and may take
 longer over a network.
@@ -60,7 +63,7 @@ painted, or of which key does what.
 
 ## What's only tested
 - An onlooker who reads the screen after every tick and key of four whole trips gets the game's
-  score, the label on each object and the counts in the results.
+  score, the last result, the label on each object and the counts in the results.
 - Signs and trucks are painted where the driver sees them, for a second before the speed changes.
   Each sign shows the speed that the driver then does, and its hint's tilt does hold you level.
 - ≈ is over a blast and · over a lull, and the gauges show the air and the lift that the hand gets.

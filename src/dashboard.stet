@@ -2,6 +2,7 @@
 import ./hand { Hand, degrees_per_notch, max_safe_tilt, max_tilt, min_tilt, weight }
 import ./picture { Color, Picture }
 import ./road { Zone, sign_width, window_columns, wrist_column }
+import ./score { points }
 import ./trip { Trip }
 
 pub const header_rows = 1
@@ -19,10 +20,16 @@ const progress_width = 30
 pub fn paint_header(trip: Trip, columns: Size) -> Picture {
   var header = Picture.new(columns, header_rows, trim)
   header.write(1, 0, "Score {trip.card.total().with_commas()}", notice)
+  if trip.card.last_result() is some(rows) { header.write(20, 0, "Last: {verdict(rows)}", plain) }
   done = progress_width * trip.card.passed_count() / trip.card.targets.size
   header.write(43, 0, "{"━".repeat(done)}●", good)
   header.write(44 + done, 0, "{"─".repeat(progress_width - done)} Home", faint)
   header
+}
+
+fn verdict(rows_clear: Int) -> Text {
+  if rows_clear < 0 { return "bump" }
+  if points(rows_clear) == 0 { "far" } else { "+{points(rows_clear)}" }
 }
 
 pub fn paint_door(trip: Trip, columns: Size, rows: Size) -> Picture {

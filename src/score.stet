@@ -131,6 +131,16 @@ pub fn Scorecard.total(self) -> Int {
 
 pub fn Scorecard.passed_count(self) -> Int { @targets.count(target => target.mark is :scored(_)) }
 
+// Returns the fewest rows that were left clear above the object that was scored last, or none until
+// one is scored.
+pub fn Scorecard.last_result(self) -> Int? {
+  for target in reverse @targets {
+    if target.mark is :scored(fewest) { return fewest }
+  }
+
+  none
+}
+
 pub fn Scorecard.best_possible(self) -> Int { best_points * @targets.size }
 
 // Each target is the same object as before, and has seen the hand once more, at this place.
