@@ -151,3 +151,42 @@ test "the last result stays through a pause and at home, and a new trip has none
   _ = player.press(each("r", "\r"))
   expect_top_line(edit player, "Score 0")
 }
+
+// The line above the gauges.
+fn advice_on(screen: Str) -> Text { copy screen.lines()[21].trim() }
+
+fn bottom_line(screen: Str) -> Text { copy screen.lines()[23].trim() }
+
+// A second into road 1, with the hand at 30°.
+fn stalled_player() -> Player {
+  var player = Player()
+  _ = player.press(" ")
+  player.wait(25)
+  expect player.press("wwwwwwww").contains("Tilt 30°")
+  player
+}
+
+test "in a pause, a stalled hand is told to drive on first" {
+  var player = stalled_player()
+  expect advice_on(player.press("p"))
+    == "STALLED! Drive on with P, then flatten your hand with Space."
+  expect advice_on(player.press("p")) == "STALLED! Flatten your hand with Space."
+  flattened = player.press(" ")
+  expect flattened.contains("Tilt 0°") and not flattened.contains("STALLED")
+}
+
+test "at home, a stalled hand gets the same advice as any other" {
+  var player = stalled_player()
+  player.drive_until(9_999)
+  expect player.game.trip.hand.is_stalled and not player.screen().contains("STALLED")
+  expect advice_on(player.screen()) == "Home: the air is about to run out."
+}
+
+test "the bottom line has the keys for flying, except at home" {
+  flying = "↑/W tilt up   ↓/S tilt down   Space flatten   P pause   Q quit"
+  var player = Player()
+  for keys in ["", " ", "p", "p"] { expect bottom_line(player.press(keys)) == flying }
+  player.drive_until(9_999)
+  expect bottom_line(player.screen()) == "Enter new road   R same road   Q quit"
+  expect bottom_line(player.press(each("r", "\r"))) == flying
+}
