@@ -2,8 +2,6 @@
 
 ## Open questions
 - After Ctrl-Z and `fg`, the trip goes on at once from where it stopped. Should it wait in a pause?
-- A stalled hand's "Flatten your hand with Space" stays up in a pause, where Space only resumes, and
-  at home, where it does nothing. Should the advice be hidden there?
 
 ## Rules that must always hold
 1. My lift comes from my tilt and the airspeed right now. Nothing else pushes my hand, and a wake
@@ -37,6 +35,9 @@
   doesn't have to confirm frames. It's treated like one that's too small, until 0.3 s after it
   recovers.
 - Space, Enter and P all set off from the title, and drive on from a pause.
+- A stalled hand is told to flatten with Space, and in a pause to drive on with P first. At home it
+  gets the same advice as any other hand.
+- The bottom line lists Enter, R and Q at home, and the keys for flying everywhere else.
 - The rank at home goes by the share of the possible points: a wet sock, then a hen from 20%, a paper
   plane from 40%, a crop duster from 60% and a swallow from 75%.
 - The results count each object once: as skimmed (0 rows clear), close (1 to 3), too far or bumped.

@@ -70,6 +70,8 @@ painted, or of which key does what.
 - On all 48 layouts of signs and trucks, the driver reaches each limit in time, is fast enough in
   the wakes to keep the airspeed in range, and gets home past the last object. That there are no
   other layouts is tested on generated seeds.
+- Pressing the keys that a stall's advice names ends the stall. While driving and at home, each key
+  on the bottom line does what it says.
 - A simple pilot scores well on generated roads, and holding one tilt doesn't.
 - The keys, the ranks, the title, `--seed`, 25 ticks a second, pausing when the real terminal
   shrinks or stops taking output, and putting the terminal back.

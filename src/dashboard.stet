@@ -1,4 +1,5 @@
 // Paints the score above the window, and the door below it with its gauges.
+import ./app { Phase }
 import ./hand { Hand, degrees_per_notch, max_safe_tilt, max_tilt, min_tilt, weight }
 import ./picture { Color, Picture }
 import ./road { Zone, sign_width, window_columns, wrist_column }
@@ -32,10 +33,10 @@ fn verdict(rows_clear: Int) -> Text {
   if points(rows_clear) == 0 { "far" } else { "+{points(rows_clear)}" }
 }
 
-pub fn paint_door(trip: Trip, columns: Size, rows: Size) -> Picture {
+pub fn paint_door(trip: Trip, phase: Phase, columns: Size, rows: Size) -> Picture {
   var door = Picture.new(columns, rows, trim)
-  if trip.hand.is_stalled {
-    door.write(1, 0, "STALLED! Flatten your hand with Space.", alarm)
+  if trip.hand.is_stalled and stall_advice(phase) is some(text) {
+    door.write(1, 0, text, alarm)
   } else if hint(trip) is some(text) {
     door.write(1, 0, text, notice)
   }
@@ -45,8 +46,19 @@ pub fn paint_door(trip: Trip, columns: Size, rows: Size) -> Picture {
   door.write(33, 1, "Lift {lift_percent}%", if lift_percent >= 100 { good } else { plain })
   door.write(48, 1, "Air {trip.airspeed()} km/h", plain)
   door.write(65, 1, "Car {trip.car.speed} km/h", faint)
-  door.write(1, 2, "↑/W tilt up   ↓/S tilt down   Space flatten   P pause   Q quit", faint)
+  door.write(1, 2, key_help(phase), faint)
   door
+}
+
+table stall_advice(phase: Phase) -> Str? {
+  :driving           => "STALLED! Flatten your hand with Space."
+  :paused            => "STALLED! Drive on with P, then flatten your hand with Space."
+  :title or :arrived => none
+}
+
+table key_help(phase: Phase) -> Str {
+  :title or :driving or :paused => "↑/W tilt up   ↓/S tilt down   Space flatten   P pause   Q quit"
+  :arrived                      => "Enter new road   R same road   Q quit"
 }
 
 table air_to_come(zone: Zone) -> Str {

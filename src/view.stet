@@ -110,5 +110,6 @@ fn draw(edit frame: Frame, game: App) {
   window.put_on(edit frame, top + header_rows)
 
   door_top = top + header_rows + scene_rows
-  dashboard.paint_door(game.trip, frame.columns, frame.rows - door_top).put_on(edit frame, door_top)
+  door = dashboard.paint_door(game.trip, game.phase, frame.columns, frame.rows - door_top)
+  door.put_on(edit frame, door_top)
 }
