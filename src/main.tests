@@ -45,10 +45,13 @@ test "a seed that isn't a number is refused" {
   expect main() == 2 and Terminal.mode is :normal
 }
 
-// Returns what was on the screen just before the program gave the terminal back.
+const leave_screen = "\x1b[?1049l"
+
+// Returns what was on the screen just before the program last gave the terminal back.
 fn last_screen() -> Text {
   var pane = tui.Pane.new(80, 24, 0)
-  _ = pane.push(Stdout.out.cut_bytes("\x1b[?1049l").0)
+  pieces = Stdout.out.utf8_lossy().split_text(leave_screen).list()
+  _ = pane.push(pieces[..pieces.size - 1].join(leave_screen).bytes)
   pane.frame(0).text()
 }
 
@@ -146,4 +149,23 @@ test "after a freeze, the player can drive on" {
   Stdin.after(6s, "q")
   run_with_hang(from: 2s, until: 4s)
   expect not last_screen().contains("PAUSED")
+}
+
+const ctrl_z = "\x1a"
+
+// The fake terminal only notes a stop, so the program goes on as if `fg` had been typed at once.
+fn stop_count() -> Int {
+  Terminal.set_input_mode.calls.count(call => call.args.mode is :stopped)
+}
+
+test "Ctrl-Z leaves the game's screen and stops the program" {
+  run_as_written()
+  Env.arguments = ["--seed", "1"]
+  Stdin.after(1s, " ")
+  Stdin.after(6s, ctrl_z)
+  Stdin.after(7s, "q")
+  expect main() == 0 and stop_count() == 1
+
+  // It's left once for the shell, and once at the end.
+  expect Stdout.out.utf8_lossy().count(leave_screen) == 2
 }
