@@ -8,15 +8,6 @@ const wrist_keys: List<Text> = [
   "", "sssss", "wwwwwww", "wwwwwwww", "wwwwwwwwww", "wwwwwwwwsssssssss",
 ]
 
-fn player_in(phase: Phase, keys: Str) -> Player {
-  var player = Player()
-  if phase is not :title { _ = player.press(" {keys}") }
-  if phase is :paused { _ = player.press("p") }
-  if phase is :arrived { player.drive_until(9_999) }
-  expect player.game.phase == phase
-  player
-}
-
 table bytes_for(word: Str) -> Str? {
   "Space" => " "
   "Enter" => "\r"
@@ -34,7 +25,7 @@ fn keys_in(text: Str) -> Text {
 }
 
 test "a stall is announced until home, and pressing the keys that are named ends it" {
-  var player = player_in(each(Phase.all), each(wrist_keys))
+  var player = Player.in_phase(each(Phase.all), each(wrist_keys))
   advice = copy player.screen().lines()[21]
   is_in_trouble = player.game.trip.hand.is_stalled and player.game.phase is not :arrived
   expect advice.contains("STALLED") == is_in_trouble
@@ -46,7 +37,7 @@ test "a stall is announced until home, and pressing the keys that are named ends
 
 // On the title and in a pause, the bottom line gives the keys for the flight that's to come.
 test "while driving and at home, each key on the bottom line does what it says" {
-  var start = player_in(each(Phase.driving, :arrived), each(wrist_keys))
+  var start = Player.in_phase(each(Phase.driving, :arrived), each(wrist_keys))
   before = copy start.game
   for entry in start.screen().lines()[23].trim().split_text("   ") {
     (key, some(promise)) = entry.cut(' ') else panic("{entry} says nothing")

@@ -4,6 +4,7 @@ import system { FakeEnv, FakeLog, FakeStdin, FakeStdout }
 import tasks
 import unix { FakeTerminal }
 import extra/tui
+import ./app { Phase }
 import ./player { Key, Player }
 
 with Env = FakeEnv.new(),
@@ -168,4 +169,41 @@ test "Ctrl-Z leaves the game's screen and stops the program" {
 
   // It's left once for the shell, and once at the end.
   expect Stdout.out.utf8_lossy().count(leave_screen) == 2
+}
+
+test "a running trip comes back from Ctrl-Z paused, just where it stopped" {
+  run_as_written()
+  Env.arguments = ["--seed", "1"]
+  Stdin.after(1s, " ")
+  Stdin.after(6020ms, ctrl_z)
+  Stdin.after(16s, "q")
+  expect main() == 0
+  expect last_screen().contains("PAUSED")
+  expect last_screen().contains("Score 100 ") and last_screen().contains("Last: +100")
+
+  var player = Player()
+  _ = player.press(" ")
+  player.wait(125)
+  expect last_screen() == player.press("p")
+}
+
+test "after Ctrl-Z and P, the trip ends on the score that it would have had" {
+  set_time_limit(120s)
+  run_as_written()
+  Env.arguments = ["--seed", "1"]
+  Stdin.after(1s, " ")
+  Stdin.after(6020ms, ctrl_z)
+  Stdin.after(16s, "p")
+  Stdin.after(200s, "q")
+  expect main() == 0 and last_screen().contains("You scored 885 of")
+}
+
+test "the title, a pause and the results come back from Ctrl-Z as they were" {
+  run_as_written()
+  var player = Player.in_phase(each(Phase.title, :paused, :arrived))
+  before = player.screen()
+  Stdin.after(1s, ctrl_z)
+  Stdin.after(11s, "q")
+  expect run_on_screen(edit player.game) is :quit and stop_count() == 1
+  expect last_screen() == before
 }

@@ -2,7 +2,7 @@
 // view with no terminal.
 import extra/term_ui as ui
 import extra/tui { Frame }
-import ./app { App }
+import ./app { App, Phase }
 import ./view
 
 // Keys for a test to draw from.
@@ -20,6 +20,16 @@ pub data Player { game: App, session: ui.Session, size: (Int, Int) }
 pub fn Player.new(size: (Int, Int) = (80, 24), seed: Int = 1) -> Player {
   var player = Player { game: App.new(seed), session: ui.Session.new(size), size }
   _ = player.frame()
+  player
+}
+
+// On road 1, having pressed these keys on setting off.
+pub fn Player.in_phase(phase: Phase, keys: Str = "") -> Player {
+  var player = Player()
+  if phase is not :title { _ = player.press(" {keys}") }
+  if phase is :paused { _ = player.press("p") }
+  if phase is :arrived { player.drive_until(9_999) }
+  expect player.game.phase == phase
   player
 }
 

@@ -70,7 +70,7 @@ fn stop_and_come_back() {
   }
 
   terminal.add("fg; exit\r".bytes)
-  wait_for(terminal, edit screen, "Last: ")
+  wait_for(terminal, edit screen, "PAUSED")
   terminal.add("q".bytes)
   wait_for_clean_end(shell, terminal)
 }
