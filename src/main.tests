@@ -207,3 +207,31 @@ test "the title, a pause and the results come back from Ctrl-Z as they were" {
   expect run_on_screen(edit player.game) is :quit and stop_count() == 1
   expect last_screen() == before
 }
+
+type Absence = stop(Text) | shrink(Duration)
+
+test "however the player loses sight of a trip, and however briefly, it waits just where it was" {
+  run_as_written()
+  var player = Player.in_phase(:driving), game = copy player.game
+  from = each(1ms, 39ms, 41ms, 95ms, 399ms)
+  match each(
+    Absence.stop(ctrl_z),
+    :stop(ctrl_z + ctrl_z),
+    :stop("{ctrl_z}fg\r"),  // typed ahead, on a slow connection
+    :stop("\x1b[122;5u"),   // Ctrl-Z, as some terminals send it
+    :shrink(2ms),
+    :shrink(30ms),
+    :shrink(1s),
+  ) {
+    :stop(keys) => Stdin.after(from, keys)
+    :shrink(length) => for (time, columns) in [(from, 79), (from + length, 80)] {
+      Terminal.after(time, columns, 24)
+      Signals.after(time, :winch)
+    }
+  }
+
+  Stdin.after(3s, "q")
+  expect run_on_screen(edit game) is :quit
+  player.wait(from.ms() / 40)
+  expect game.phase is :paused and game.trip == player.game.trip
+}

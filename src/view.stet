@@ -40,6 +40,9 @@ pub fn show(edit game: App, size: (Int, Int), is_frozen: Bool) {
   // Whatever is pressed while the game can't be seen, the player finds it as it was, or paused.
   claim if not can_be_seen { is_as_left(old game, game) }
 
+  // However soon the road is back, the trip waits for the player.
+  claim if not can_be_seen { game.phase is not :driving }
+
   (columns, rows) = size
   has_room = columns >= window_columns and rows >= screen_rows
   is_visible = has_room and not is_frozen

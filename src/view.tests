@@ -106,6 +106,14 @@ test "shrinking the terminal pauses the trip until the player is ready" {
   expect player.screen().contains("PAUSED") and player.game.trip.car.ticks == 0
 }
 
+test "a terminal that's too small only between two ticks pauses the trip too" {
+  var player = Player.in_phase(:driving)
+  player.resize((79, 24))
+  expect player.screen().contains("at least 80 by 24")
+  player.resize((80, 24))
+  expect player.screen().contains("PAUSED")
+}
+
 test "Enter in a terminal that's too small doesn't throw away the instructions or the results" {
   var player = Player()
   if each(false, true) {
