@@ -1,7 +1,8 @@
 # Notes
 
 ## Open questions
-- After Ctrl-Z and `fg`, the trip goes on at once from where it stopped. Should it wait in a pause?
+- Keys work as soon as the game is back from Ctrl-Z. So if the Enter after `fg` is doubled, or held
+  until it repeats, it drives on, or at home starts a new road. Should Enter be ignored for a moment?
 
 ## Rules that must always hold
 1. My lift comes from my tilt and the airspeed right now. Nothing else pushes my hand, and a wake
@@ -15,6 +16,8 @@
 6. The car never moves while I can't see the road, except until a freeze can be noticed. README.md
    gives that limit.
 7. The last result on the top line is always what the last scored object really earned.
+8. After Ctrl-Z, or a small or frozen terminal, a trip waits until I drive on.
+9. The same keys at the same moments of a trip always give the same flight and score.
 
 ## Other rules
 - A stalled hand has no lift at all. That's the one exception to rule 1.
@@ -34,6 +37,8 @@
 - A terminal counts as frozen once it has taken no output for 0.4 s, as on a hung connection, and
   doesn't have to confirm frames. It's treated like one that's too small, until 0.3 s after it
   recovers.
+- Ctrl-Z pauses a running trip even where the program can't be stopped. The title, a pause and the
+  results come back as they were. A stop that's sent from outside, as by `kill -STOP`, doesn't pause.
 - Space, Enter and P all set off from the title, and drive on from a pause.
 - A stalled hand is told to flatten with Space, and in a pause to drive on with P first. At home it
   gets the same advice as any other hand.

@@ -16,6 +16,7 @@ It needs a UTF-8 terminal of at least 80 by 24, and looks best with 256 colors.
 | P | Pauses, or drives on |
 | Enter, R | At home, starts a new road, or the same one again |
 | Q | Quits |
+| Ctrl-Z | Gives you your shell back. After `fg`, a trip waits in a pause |
 
 Lift is tilt times the square of the airspeed, so 6° holds you level on the open road, and a village
 takes 18°. Past 27° the hand stalls, and falls until you flatten it. Watch the signs, and the wake

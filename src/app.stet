@@ -63,17 +63,11 @@ pub fn App.steer(edit self, move: Move) {
   if @phase is :driving { @trip.steer(move) }
 }
 
-// A terminal that isn't showing the road pauses the trip.
-pub fn App.tick(edit self, is_road_visible: Bool) {
-  spec is_running = old @phase == :driving and is_road_visible
+pub fn App.tick(edit self) {
+  spec is_running = old @phase == :driving
   claim if is_running { is_one_tick_later(old @trip, @trip) } else { @trip == old @trip }
 
-  claim @phase == match old @phase {
-    :driving if not is_road_visible => Phase.paused
-    :driving if @trip.is_over() => Phase.arrived
-    else => old @phase
-  }
-
+  claim @phase == if is_running and @trip.is_over() { Phase.arrived } else { old @phase }
   claim @seed == old @seed
   claim @best_score
     == if is_running and @trip.is_over() {
@@ -82,7 +76,6 @@ pub fn App.tick(edit self, is_road_visible: Bool) {
       old @best_score
     }
 
-  if not is_road_visible { @pause() }
   if @phase is not :driving { return }
   @trip.tick()
   if @trip.is_over() {

@@ -39,7 +39,7 @@ fn fly_home(edit player: Player, piloted_columns: Int) {
       player.game.steer(move)
     }
 
-    player.game.tick(true)
+    player.game.tick()
   }
 }
 

@@ -104,7 +104,7 @@ fn expect_top_line(edit player: Player, words: Str) {
 
 // Drives until the trip is this old.
 fn drive_to(edit player: Player, time: Duration) {
-  while 40ms * player.game.trip.car.ticks < time { player.game.tick(true) }
+  while 40ms * player.game.trip.car.ticks < time { player.game.tick() }
 }
 
 test "the top line keeps the last object's result until the next is scored" {

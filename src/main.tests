@@ -1,4 +1,5 @@
 // These tests run the real main on a fake terminal. Time is simulated, so waiting takes no time.
+import sim
 import sockets { FakeSignals }
 import system { FakeEnv, FakeLog, FakeStdin, FakeStdout }
 import tasks
@@ -212,6 +213,7 @@ type Absence = stop(Text) | shrink(Duration)
 
 test "however the player loses sight of a trip, and however briefly, it waits just where it was" {
   run_as_written()
+  sim.set_max_delay(0ms)  // Otherwise the shortest shrink is over before the size can be asked for.
   var player = Player.in_phase(:driving), game = copy player.game
   from = each(1ms, 39ms, 41ms, 95ms, 399ms)
   match each(

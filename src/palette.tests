@@ -69,7 +69,7 @@ test "everything that's written or flown over can be seen, from the title to the
 
     misjudged = [0, -2, 6][player.game.trip.car.ticks / 300 % 3]
     if pilot.next_move(player.game.trip, misjudged) is some(move) { player.game.steer(move) }
-    player.game.tick(true)
+    player.game.tick()
   }
 
   expect_all_writing_stands_out(player.frame())

@@ -64,7 +64,7 @@ pub fn Player.wait(edit self, ticks: Int) {
 // Drives until the car has traveled this many columns, or the trip is over. This skips the timer
 // and the frames in between, which would take most of a test's time.
 pub fn Player.drive_until(edit self, traveled: Int) {
-  while @game.phase is :driving and @game.trip.car.traveled() < traveled { @game.tick(true) }
+  while @game.phase is :driving and @game.trip.car.traveled() < traveled { @game.tick() }
 }
 
 // Reads the number that follows a word such as "Air" or "Score".

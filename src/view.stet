@@ -20,19 +20,17 @@ spec fn is_as_left(before: App, after: App) -> Bool {
     and (after.phase == before.phase or (before.phase is :driving and after.phase is :paused))
 }
 
-// This runs again after every key or timer, so it changes the state only inside a handler.
+// This runs several times after every key or timer, so it changes the state only inside a handler,
+// apart from pausing, which is harmless to repeat.
 //
 // The terminal's size is passed in because `ui.with_size` gives the last frame's, which would let a
 // tick through just after the terminal shrinks.
 pub fn show(edit game: App, size: (Int, Int), is_frozen: Bool) {
   spec can_be_seen = size.0 >= 80 and size.1 >= 24 and not is_frozen
 
-  // The trip moves only on a beat of the timer, once, and is told truly whether the road shows.
+  // The trip moves only on a beat of the timer, once, and only while the road shows.
   claim App.tick.calls.size <= 1
-  claim before App.tick(_, is_road_visible) {
-    ui.every returned true and is_road_visible == can_be_seen
-  }
-
+  claim before App.tick(_) { ui.every returned true and can_be_seen }
   claim after ui.every(_, _) returned true { App.tick called }
   claim if size.0 >= 80 and size.1 >= 24 { ui.canvas called }
   claim never uses trip.Trip.tick except [App.tick]
@@ -43,20 +41,40 @@ pub fn show(edit game: App, size: (Int, Int), is_frozen: Bool) {
   // However soon the road is back, the trip waits for the player.
   claim if not can_be_seen { game.phase is not :driving }
 
+  // The same goes for Ctrl-Z.
+  claim if is_suspending returned true { is_as_left(old game, game) and game.phase is not :driving }
+
+  // Only those and the player's own key ever pause it.
+  claim before App.pause(_) {
+    not can_be_seen or is_suspending returned true or pressed_command returned some(:pause)
+  }
+
   (columns, rows) = size
   has_room = columns >= window_columns and rows >= screen_rows
-  is_visible = has_room and not is_frozen
+  is_visible = not is_suspending() and has_room and not is_frozen
+  if not is_visible { game.pause() }
   if is_letter_pressed('q') { ui.quit() }
 
   // Listen even while hidden: a key only gets here if the last pass asked for it.
   if pressed_command(game.phase) is some(command) and is_visible { obey(edit game, command) }
-  if game.phase is :driving and ui.every("tick", tick_time) { game.tick(is_visible) }
+  if game.phase is :driving and ui.every("tick", tick_time) { game.tick() }
 
   if has_room {
     ui.canvas((edit frame) => draw(edit frame, game))
   } else {
     ui.text("Make the terminal at least {window_columns} by {screen_rows}, or press Q to quit.")
   }
+}
+
+// Notices Ctrl-Z but leaves it to term_ui, which then stops the program.
+fn is_suspending() -> Bool {
+  var is_pressed = false
+  ui.intercept_keys(event => {
+    if event is :key(:char('z'), :ctrl) { is_pressed = true }
+    false
+  })
+
+  is_pressed
 }
 
 type Command = resume | steer(Move) | pause | new_road | same_road

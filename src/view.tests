@@ -29,7 +29,7 @@ test "a sign and its hint come into view before the driver slows" {
   player.game.resume()
   signs = copy player.game.trip.road.signs
   village = signs.first_where(sign => sign.zone is :village) else panic("no village")
-  while village.column(player.game.trip.car.traveled()) > 60 { player.game.tick(true) }
+  while village.column(player.game.trip.car.traveled()) > 60 { player.game.tick() }
   expect player.screen().contains("VILLAGE") and player.screen().contains("Village: weak air")
   expect player.game.trip.car.speed >= 70
 }
@@ -37,7 +37,7 @@ test "a sign and its hint come into view before the driver slows" {
 test "points show beside their object and in the score" {
   var player = Player()
   player.game.resume()
-  while player.game.trip.card.total() == 0 { player.game.tick(true) }
+  while player.game.trip.card.total() == 0 { player.game.tick() }
   total = player.game.trip.card.total()
   expect player.screen().contains("Score {total} ") and player.screen().contains(" +{total}")
 }
@@ -47,7 +47,7 @@ test "a touch shows at once, and the trip goes on" {
   _ = player.press(" sssss")
   while not (player.game.trip.card.targets[0].mark is :passing(rows) and rows < 0) {
     expect not player.screen().contains("bump")
-    player.game.tick(true)
+    player.game.tick()
   }
 
   expect player.screen().contains("bump") and player.game.phase is :driving
@@ -146,7 +146,7 @@ test "any size of terminal can be drawn on" {
 test "home shows the results, and another trip keeps only the best score" {
   var player = Player()
   player.game.resume()
-  while player.game.phase is :driving { player.game.tick(true) }
+  while player.game.phase is :driving { player.game.tick() }
   total = player.game.trip.card.total()
   results = player.press(" w")
   expect total > 0 and results.contains("You scored {total.with_commas()} of")
@@ -159,7 +159,7 @@ test "home shows the results, and another trip keeps only the best score" {
 
   // This trip is spent diving, so it scores nothing.
   _ = player.press("sssss")
-  while player.game.phase is :driving { player.game.tick(true) }
+  while player.game.phase is :driving { player.game.tick() }
   expect player.screen().contains("You scored 0 of")
   expect player.screen().contains("Your best so far is {total.with_commas()}.")
 }
@@ -216,7 +216,7 @@ test "the marker for home moves on as the objects are passed" {
   var player = Player()
   expect player.press(" ").contains(" ●{"─".repeat(30)} Home")
   while 2 * player.game.trip.card.passed_count() < player.game.trip.card.targets.size {
-    player.game.tick(true)
+    player.game.tick()
   }
 
   expect player.screen().contains(" {"━".repeat(15)}●{"─".repeat(15)} Home")
