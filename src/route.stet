@@ -1,7 +1,7 @@
 // Lays out a road and its scenery from a seed.
 import random { Rng }
 import ./road { Gust, Road, Sign, Truck, Zone, wake_width }
-import ./scenery { Kind, Object }
+import ./scenery { Kind, Object, are_in_order }
 
 // The open road before the first sign, in columns.
 const lead_in = 170
@@ -66,7 +66,11 @@ fn kinds_in(zone: Zone) -> List<Kind> {
 // Fills a zone with objects that don't overlap. The gaps grow with the speed limit, so that there's
 // about as long to change height in each zone.
 fn plan_objects(edit rng: Rng, zone: Zone, start: Int, end: Int) -> List<Object> {
-  claim every object in result { object.place >= start }
+  claim every object in result {
+    object.place >= start and object.place + object.kind.width() <= end
+  }
+
+  claim are_in_order(result)
 
   var objects = List<Object>(), place = start
   loop {
@@ -84,10 +88,14 @@ pub data Route { road: Road, objects: List<Object> }
 
 pub fn plan(seed: Int) -> Route {
   claim every object in result.objects { object.place >= first_object }
+  claim are_in_order(result.objects)
 
   var rng = random.new(seed), road = Road {}, place = lead_in
   var objects = plan_objects(edit rng, :fields, first_object, lead_in)
   for zone in plan_zones(edit rng) {
+    invariant are_in_order(objects)
+    invariant every object in objects { object.place + object.kind.width() <= place }
+
     road.signs.push(Sign { place, zone })
     if zone is :trucks {
       road.trucks.push(Truck { place: place + truck_lead, wake: plan_wake(edit rng) })

@@ -19,6 +19,15 @@ pub type Kind =
 
 pub data Object { place: Size, kind: Kind }
 
+// Each object ends before any later one begins.
+pub spec fn are_in_order(objects: [Object]) -> Bool {
+  every i in 0..objects.size {
+    every later in i + 1..objects.size {
+      objects[i].place + objects[i].kind.width() <= objects[later].place
+    }
+  }
+}
+
 pub fn Kind.width(self) -> Size { art_width(@art()) }
 
 // Returns how many rows this thing reaches into at its column `x`, or none if it has nothing there.

@@ -132,8 +132,16 @@ pub fn Scorecard.total(self) -> Int {
 pub fn Scorecard.passed_count(self) -> Int { @targets.count(target => target.mark is :scored(_)) }
 
 // Returns the fewest rows that were left clear above the object that was scored last, or none until
-// one is scored.
+// one is scored. The targets are in the order that they're passed, as Trip claims.
 pub fn Scorecard.last_result(self) -> Int? {
+  claim (result is none) == every target in @targets { target.mark is not :scored(_) }
+  claim if result is some(fewest) {
+    any i in 0..@targets.size {
+      @targets[i].mark == :scored(fewest)
+        and every later in i + 1..@targets.size { @targets[later].mark is not :scored(_) }
+    }
+  }
+
   for target in reverse @targets {
     if target.mark is :scored(fewest) { return fewest }
   }
@@ -157,6 +165,19 @@ pub spec fn are_marks_in_step(targets: [Target], traveled: Int) -> Bool {
     (target.mark is :ahead) == is_ahead(target.object, traveled)
       and (target.mark is :scored(_)) == is_behind(target.object, traveled)
   }
+}
+
+// The last result is that of the object that has just been scored. If none has, it's as it was.
+pub spec fn is_last_result_kept(before: Scorecard, after: Scorecard) -> Bool {
+  after.targets.size == before.targets.size
+    and (every i in 0..after.targets.size {
+      if before.targets[i].mark is not :scored(_) and after.targets[i].mark is :scored(fewest) {
+        after.last_result() == fewest
+      }
+    })
+    and (after.last_result() == before.last_result() or any i in 0..after.targets.size {
+      before.targets[i].mark is not :scored(_) and after.targets[i].mark is :scored(_)
+    })
 }
 
 // No object's mark says that the hand has kept farther off than it is right now.

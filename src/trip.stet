@@ -3,7 +3,8 @@ import ./car { Car, has_cause_in_view, has_driven_one_tick }
 import ./hand { Airspeed, Hand, Move, is_steered }
 import ./road { Road, is_gust_at_wrist }
 import ./route
-import ./score { Scorecard, are_marks_in_step, is_hand_counted, has_seen_hand }
+import ./scenery { are_in_order }
+import ./score { Scorecard, are_marks_in_step, is_hand_counted, is_last_result_kept, has_seen_hand }
 
 pub const tick_time = 40ms
 
@@ -16,11 +17,15 @@ pub type Trip {
   // No object is skipped, and none is scored before the hand has passed the whole of it.
   claim are_marks_in_step(@card.targets, @car.traveled())
 
+  // Objects are scored one at a time, from the first to the last.
+  claim are_in_order(@card.targets.map(target => target.object))
+
   // Any Trip can be painted, so the player never sees a gap or a touch that wasn't counted.
   claim is_hand_counted(@card.targets, @hand, @car.traveled())
 
 pub fn Trip.new(seed: Int) -> Trip {
   claim result.card.total() == 0 and result.car.ticks == 0
+  claim result.card.last_result() is none
 
   planned = route.plan(seed)
   Trip {
@@ -59,6 +64,7 @@ pub fn Trip.steer(edit self, move: Move) {
 
   // No key wins or loses points on the spot.
   claim @card.total() == (old @card).total()
+  claim @card.last_result() == (old @card).last_result()
 
   @hand.steer(move)
   @card.observe(@hand, @car.traveled())
@@ -75,6 +81,7 @@ pub spec fn is_one_tick_later(before: Trip, after: Trip) -> Bool {
 
 pub fn Trip.tick(edit self) {
   claim is_one_tick_later(old self, self)
+  claim is_last_result_kept(old @card, @card)
   claim if @car.speed != old @car.speed { has_cause_in_view(@road, @car.traveled()) }
 
   @car.drive(@road)
