@@ -76,6 +76,7 @@ painted, or of which key does what.
   other layouts is tested on generated seeds.
 - Pressing the keys that a stall's advice names ends the stall. While driving and at home, each key
   on the bottom line does what it says.
+- Three trips with fixed keys give the flight and the score that were recorded for them.
 - A simple pilot scores well on generated roads, and holding one tilt doesn't.
 - The keys, the ranks, the title, `--seed`, 25 ticks a second, pausing when the real terminal
   shrinks or stops taking output, and putting the terminal back.

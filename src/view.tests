@@ -223,3 +223,19 @@ test "the marker for home moves on as the objects are passed" {
   player.drive_until(9_999)
   expect player.screen().contains(" {"━".repeat(30)}● Home")
 }
+
+// The numbers were recorded from the game, and change only if the flight or the scoring does.
+test "the same keys at the same moments give the same flight and score as ever" {
+  (seed, score, height_sum) = each((1, 590, 206823449), (2, 365, 201674421), (3, 690, 209554868))
+  var player = Player(seed: seed), heights = 0
+  _ = player.press(" ")
+  keys = ["w", "s", "ww", "pp", "ss", "wwwwwwww", " ww", "s", "w"]
+  while player.game.phase is :driving {
+    ticks = player.game.trip.car.ticks
+    if ticks % 30 == 0 { _ = player.press(keys[ticks / 30 % keys.size]) }
+    player.game.tick()
+    heights += player.game.trip.hand.height
+  }
+
+  expect (player.game.trip.card.total(), heights) == (score, height_sum)
+}
