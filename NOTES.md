@@ -2,7 +2,8 @@
 
 ## Open questions
 - Keys work as soon as the game is back from Ctrl-Z. So if the Enter after `fg` is doubled, or held
-  until it repeats, it drives on, or at home starts a new road. Should Enter be ignored for a moment?
+  until it repeats, it drives on, or at home starts a new road. Should Enter be ignored for a
+  moment?
 
 ## Rules that must always hold
 1. My lift comes from my tilt and the airspeed right now. Nothing else pushes my hand, and a wake
@@ -38,12 +39,13 @@
   doesn't have to confirm frames. It's treated like one that's too small, until 0.3 s after it
   recovers.
 - Ctrl-Z pauses a running trip even where the program can't be stopped. The title, a pause and the
-  results come back as they were. A stop that's sent from outside, as by `kill -STOP`, doesn't pause.
+  results come back as they were. A stop that's sent from outside, as by `kill -STOP`, doesn't
+  pause.
 - Space, Enter and P all set off from the title, and drive on from a pause.
 - A stalled hand is told to flatten with Space, and in a pause to drive on with P first. At home it
   gets the same advice as any other hand.
 - The bottom line lists Enter, R and Q at home, and the keys for flying everywhere else.
-- The rank at home goes by the share of the possible points: a wet sock, then a hen from 20%, a paper
-  plane from 40%, a crop duster from 60% and a swallow from 75%.
+- The rank at home goes by the share of the possible points: a wet sock, then a hen from 20%, a
+  paper plane from 40%, a crop duster from 60% and a swallow from 75%.
 - The results count each object once: as skimmed (0 rows clear), close (1 to 3), too far or bumped.
 - The best score counts only finished trips, and isn't saved.

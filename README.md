@@ -54,13 +54,14 @@ painted, or of which key does what.
 - **The score** starts at 0, and is the sum of the scored objects' points in the table above. Each
   pays once, the score never falls during a trip, and closer is never worth less, short of a touch.
 - **The last result** is the rows left clear above the object that was scored last. It changes only
-  in a tick that scores an object, and a new trip has none. Its words on the top line are only tested.
+  in a tick that scores an object, and a new trip has none. Its words on the top line are only
+  tested.
 - **A running trip** goes on by exactly one tick when the timer beats. It stands still on the title,
   in a pause and at home. It ends exactly when the car stops, and only then can the best score
   change. That the timer does beat is only tested.
 - **At Ctrl-Z, and while the terminal is frozen or under 80 by 24,** a running trip pauses at once,
-  and nothing else in the game changes, whatever is pressed. Nothing else but the player's key pauses
-  it. Noticing each of the three is only tested.
+  and nothing else in the game changes, whatever is pressed. Nothing else but the player's key
+  pauses it. Noticing each of the three is only tested.
 
 ## What's checked at run time
 - The airspeed is from 0 to 200 km/h, and no number overflows.
