@@ -1,9 +1,7 @@
 # Notes
 
 ## Open questions
-- Keys work as soon as the game is back from Ctrl-Z. So if the Enter after `fg` is doubled, or held
-  until it repeats, it drives on, or at home starts a new road. Should Enter be ignored for a
-  moment?
+None.
 
 ## Rules that must always hold
 1. My lift comes from my tilt and the airspeed right now. Nothing else pushes my hand, and a wake
@@ -18,7 +16,38 @@
    gives that limit.
 7. The last result on the top line is always what the last scored object really earned.
 8. After Ctrl-Z, or a small or frozen terminal, a trip waits until I drive on.
-9. The same keys at the same moments of a trip always give the same flight and score.
+9. On one road and with one choice of driver, the same keys at the same moments of a trip always
+   give the same flight and score. With Steady, they're what they were before there was a choice.
+10. A sign's advice is true, whoever drives. It's up for at least a second before the speed changes
+    for that sign, and the car reaches that speed before the sign is gone.
+11. A trip counts only toward the best for the choice that it started with.
+
+## The drivers
+| km/h | Open road, TRUCKS sign | Village | Bends | Highway | Behind a truck | Overtaking |
+|-|-|-|-|-|-|-|
+| Dawdler | 70 | 45 | 55 | 85 | 55 | 85 |
+| Steady | 90 | 50 | 70 | 110 | 65 | 105 |
+| Leadfoot | 120 | 65 | 90 | 140 | 70 | 135 |
+
+- All react to signs and trucks at the same places, and stop at home, past the last object. After
+  overtaking, they go back to their own speed for the last sign. A sign's number is only the limit.
+- Speed changes by 1 km/h in every other tick. It changes in every tick for Leadfoot, and at a sign
+  where a driver takes over. Leadfoot taking over is no faster than that.
+- In Relay, Dawdler sets off. Steady takes over on reacting to the sign that follows the first
+  village, and Leadfoot at the one that follows the second. The car doesn't stop, and the hand and
+  the score carry on.
+- A trip starts at its first driver's open-road speed, with the level tilt for that speed. That's
+  the tilt, up to 27°, whose lift is nearest to 100%.
+- A road's number gives the same scenery, signs and wakes whoever drives.
+- `--driver` takes dawdler, steady, leadfoot or relay, and refuses anything else like a bad
+  `--seed`, naming all four. Without it, Steady drives.
+- On the title and at home, D moves the choice on: Steady, Leadfoot, Relay, Dawdler and round again.
+  Both cards name it, and the next trip uses it. On the title, the top line and the gauges show how
+  that trip will start. At home only the card's line changes. D does nothing anywhere else.
+- The top line names whoever is at the wheel.
+- A sign's advice names the driver who'll obey it, their speed, the level tilt and the lift that the
+  gauge will then show. A village's adds "Climb early." Home's has no numbers, and a stall's advice
+  comes before any other.
 
 ## Other rules
 - A stalled hand has no lift at all. That's the one exception to rule 1.
@@ -31,8 +60,8 @@
 - A hand with no lift ends up falling 4 rows a second. The top and the bottom of its range stop it
   dead, so it keeps no climb from before.
 - Clouds, hills, signs and trucks can't be touched, and don't score.
-- Every road has three villages and three trucks. The driver slows to 65 km/h behind a truck, and
-  then overtakes it at 105 whatever the limit.
+- Every road has three villages and three trucks. The driver slows behind a truck, and then
+  overtakes it whatever the limit.
 - A wider terminal shows more of the road ahead, and the driver behaves the same. One that's too
   small pauses the trip, and takes no key but Q. The player has to resume once it's large enough.
 - A terminal counts as frozen once it has taken no output for 0.4 s, as on a hung connection, and
@@ -40,12 +69,13 @@
   recovers.
 - Ctrl-Z pauses a running trip even where the program can't be stopped. The title, a pause and the
   results come back as they were. A stop that's sent from outside, as by `kill -STOP`, doesn't
-  pause.
+  pause. Keys work as soon as the game is back, even a doubled Enter after `fg`.
 - Space, Enter and P all set off from the title, and drive on from a pause.
 - A stalled hand is told to flatten with Space, and in a pause to drive on with P first. At home it
   gets the same advice as any other hand.
-- The bottom line lists Enter, R and Q at home, and the keys for flying everywhere else.
+- The bottom line lists Enter, R, D and Q at home, and the keys for flying everywhere else.
 - The rank at home goes by the share of the possible points: a wet sock, then a hen from 20%, a
   paper plane from 40%, a crop duster from 60% and a swallow from 75%.
 - The results count each object once: as skimmed (0 rows clear), close (1 to 3), too far or bumped.
-- The best score counts only finished trips, and isn't saved.
+- Each of the four choices has its own best score, which counts only finished trips and isn't saved.
+  The results give the one for the trip just driven.
