@@ -25,7 +25,7 @@ test "the percent is of the points that were there to be won" {
     kind: if i < silos { :silo } else { :fence },
   }))
 
-  for traveled in 0..40 { card.observe(hand.Hand.new(), traveled) }
+  for traveled in 0..40 { card.observe(hand.Hand.new(90), traveled) }
   expect rank(card) == rank_for_percent(silos)
 }
 

@@ -77,10 +77,10 @@ test "each sign shows the speed that the driver goes on to do, and has its hint"
 
 // How far the hand rises in two seconds at a zone's speed limit, in rows.
 fn rise(zone: Zone, degrees: Int) -> F64 {
-  var flier = Hand.new()
+  var flier = Hand.new(90)
   flier.set_tilt(degrees / 3)
   for _ in 0..50 { flier = flier.flown(zone.limit) }
-  F64(flier.height - Hand.new().height) / F64(hand.steps_per_row)
+  F64(flier.height - Hand.new(90).height) / F64(hand.steps_per_row)
 }
 
 test "the tilt that a hint gives does hold you level, and better than any other" {

@@ -36,9 +36,26 @@ pub type Hand {
   claim if @tilt > max_safe_tilt { @is_stalled }
   claim if @tilt <= 0 { not @is_stalled }
 
-// Starts halfway up, and about level at 90 km/h.
-pub fn Hand.new() -> Hand {
-  Hand { tilt: 2, is_stalled: false, height: max_height / 2, climb: 0 }
+// No tilt up to 27° gives a lift that's nearer to the hand's weight.
+pub spec fn is_level_tilt(tilt: Int, airspeed: Int) -> Bool {
+  tilt <= 9 and every other in -3..=9 {
+    (tilt * airspeed * airspeed - weight).abs() <= (other * airspeed * airspeed - weight).abs()
+  }
+}
+
+fn level_tilt(airspeed: Airspeed) -> Tilt {
+  var tilt: Tilt = 0
+
+  // One more notch is nearer for as long as half a notch more would still be too little.
+  while tilt < max_safe_tilt and (2 * tilt + 1) * airspeed.pow(2) < 2 * weight { tilt += 1 }
+  tilt
+}
+
+// Starts halfway up, and as level as it can be at this airspeed.
+pub fn Hand.new(airspeed: Airspeed) -> Hand {
+  claim is_level_tilt(result.tilt, airspeed) and not result.is_stalled
+
+  Hand { tilt: level_tilt(airspeed), is_stalled: false, height: max_height / 2, climb: 0 }
 }
 
 pub fn Hand.set_tilt(edit self, tilt: Tilt) {

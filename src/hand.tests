@@ -1,5 +1,5 @@
 fn tilted(tilt: Tilt) -> Hand {
-  var hand = Hand.new()
+  var hand = Hand.new(90)
   hand.set_tilt(tilt)
   hand
 }
@@ -36,7 +36,7 @@ test "a stall lasts all the way back down to flat" {
 }
 
 test "the wrist stops at both ends" {
-  var hand = Hand.new()
+  var hand = Hand.new(90)
   for _ in 0..30 { hand.steer(:tilt_up) }
   expect hand.tilt == 12
   for _ in 0..30 { hand.steer(:tilt_down) }
@@ -53,4 +53,27 @@ test "a hand with no lift settles into a fall of 4 rows a second" {
   falling = after_ticks(after_ticks(tilted(9), 110, 50), 0, 40)
   rows = F64(falling.height - after_ticks(falling, 0, 25).height) / F64(steps_per_row)
   expect 3.98 < rows <= 4.0
+}
+
+test level_tilt {
+  0   => 9  // Nothing helps, but it doesn't stall.
+  30  => 9
+  45  => 7
+  50  => 6
+  65  => 4
+  90  => 2
+  110 => 1
+  140 => 1
+  200 => 0
+}
+
+test "a new hand has the tilt whose lift is nearest to its weight, short of a stall" {
+  airspeed = each(0..=200)
+  level = Hand.new(airspeed)
+  expect not level.is_stalled
+  for tilt in -3..=9 {
+    var other = copy level
+    other.set_tilt(tilt)
+    expect (level.lift(airspeed) - weight).abs() <= (other.lift(airspeed) - weight).abs()
+  }
 }

@@ -7,7 +7,7 @@ fn hand_alone(flier: Hand) -> List<Text> {
 }
 
 fn tilted(tilt: Tilt) -> Hand {
-  var flier = Hand.new()
+  var flier = Hand.new(90)
   flier.set_tilt(tilt)
   flier
 }
@@ -20,7 +20,7 @@ test "the hand is drawn at its tilt" {
 test "each notch of tilt moves the fingers, and never the wrist" {
   tilt = each(-3..12)
   expect hand_alone(tilted(tilt)) != hand_alone(tilted(tilt + 1))
-  expect tilted(tilt).underside(0) == Hand.new().underside(0)
+  expect tilted(tilt).underside(0) == Hand.new(90).underside(0)
 }
 
 // This reads the painted window, so it also checks that the painter and the driver agree on where

@@ -12,7 +12,7 @@ test points {
 
 // A hand that has sunk from row 6 until its wrist is in this row.
 fn hand_in_row(row: Int, tilt: Tilt = 0) -> Hand {
-  var flier = Hand.new()
+  var flier = Hand.new(90)
   while flier.underside(0) > 2 * row { flier = flier.flown(0) }
   flier.set_tilt(tilt)
   flier

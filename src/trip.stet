@@ -28,11 +28,12 @@ pub fn Trip.new(seed: Int) -> Trip {
   claim result.card.last_result() is none
 
   planned = route.plan(seed)
+  driven = Car.new()
   Trip {
     road: planned.road,
     card: Scorecard.new(planned.objects),
-    car: Car.new(),
-    hand: Hand.new(),
+    car: driven,
+    hand: Hand.new(driven.speed),
   }
 }
 
