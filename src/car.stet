@@ -1,4 +1,5 @@
 // The driver, who reacts to the road and takes no notice of the passenger.
+import ./driver { Driver, speed_for }
 import ./road { Road, Sign, Speed, Zone, sign_width, truck_width, window_columns }
 
 // The car covers a step in each tick for each km/h. No speed comes to a whole column in a tick, so
@@ -11,11 +12,12 @@ const reaction_column = 54
 pub type Car {
   pub readonly steps: Size = 0,
   pub readonly ticks: Int = 0,
-  pub readonly speed: Speed = 90,
-  limit: Speed = 90,  // from the last sign
+  pub readonly driver: Driver,
+  pub readonly speed: Speed,
+  zone: Zone = :fields,  // from the last sign
 }
 
-pub fn Car.new() -> Car { Car {} }
+pub fn Car.new(driver: Driver) -> Car { Car { driver, speed: speed_for(driver, :fields) } }
 
 // In columns.
 pub fn Car.traveled(self) -> Size { @steps / steps_per_column }
@@ -34,32 +36,38 @@ pub spec fn has_cause_in_view(road: Road, traveled: Int) -> Bool {
   road.signs.any(sign => is_sign_in_view(sign, traveled)) or has_truck_in_view(road, traveled)
 }
 
-// The speed has gone 1 km/h toward `wanted` if this is an even tick, and otherwise hasn't changed.
+// The speed has gone 1 km/h toward `wanted` if this is an even tick or Leadfoot is driving, and
+// otherwise hasn't changed.
 spec fn has_eased_toward(before: Car, after: Car, wanted: Int) -> Bool {
-  if after.ticks % 2 != 0 { return after.speed == before.speed }
+  if after.ticks % 2 != 0 and after.driver is not :leadfoot { return after.speed == before.speed }
   after.speed == min(max(wanted, before.speed - 1), before.speed + 1)
 }
 
-// The driver heads for the number on a sign that's far enough across the window. With no such sign,
-// a truck calls for 65 km/h, then 105, and then the last sign's limit. Nothing else calls for a
-// change.
+// Drivers head for their own speed for a sign that's far enough across the window. With no such
+// sign, a truck calls for their speed behind it, then for overtaking, and then for the last sign.
+// Nothing else calls for a change.
 spec fn has_heeded_the_road(before: Car, after: Car, road: Road) -> Bool {
   traveled = after.traveled()
   if road.signs.any(sign => 0 <= sign.column(traveled) <= 54) {
-    return has_eased_toward(before, after, after.limit)
-      and road.signs.any(
-        sign => 0 <= sign.column(traveled) <= 54 and sign.zone.limit == after.limit
-      )
+    return has_eased_toward(before, after, speed_for(after.driver, after.zone))
+      and road.signs.any(sign => 0 <= sign.column(traveled) <= 54 and sign.zone == after.zone)
   }
 
-  if after.limit != before.limit { return false }
+  if after.zone != before.zone { return false }
   if not road.trucks.any(truck => -16 <= truck.column(traveled) <= 64) {
     return after.speed == before.speed
   }
 
   road.trucks.any(truck => {
     tail = truck.column(traveled)
-    wanted = if tail > 42 { 65 } else if tail > 4 { 105 } else { after.limit }
+    wanted = if tail > 42 {
+      after.driver.behind_truck
+    } else if tail > 4 {
+      after.driver.overtaking
+    } else {
+      speed_for(after.driver, after.zone)
+    }
+
     -16 <= tail <= 64 and has_eased_toward(before, after, wanted)
   })
 }
@@ -67,6 +75,7 @@ spec fn has_heeded_the_road(before: Car, after: Car, road: Road) -> Bool {
 pub spec fn has_driven_one_tick(before: Car, after: Car, road: Road) -> Bool {
   after.ticks == before.ticks + 1
     and after.steps == before.steps + before.speed
+    and after.driver == before.driver
     and has_heeded_the_road(before, after, road)
 }
 
@@ -79,31 +88,31 @@ pub fn Car.drive(edit self, road: Road) {
   // A sign never misleads: unless there's a truck, the car goes the way that a sign in view points.
   claim if @speed != old @speed and not has_truck_in_view(road, @traveled()) {
     road.signs.any(sign => {
-      is_sign_in_view(sign, @traveled())
-        and (sign.zone.limit - @speed).abs() < (sign.zone.limit - old @speed).abs()
+      advised = speed_for(@driver, sign.zone)
+      is_sign_in_view(sign, @traveled()) and (advised - @speed).abs() < (advised - old @speed).abs()
     })
   }
 
   // Stopping ends the trip, so it must never happen until a sign has said to stop.
-  claim if @speed == 0 and old @speed > 0 { @limit == 0 }
+  claim if @speed == 0 and old @speed > 0 { @zone is :home }
 
   // No column of the scenery goes by unmeasured.
   claim 0 <= @traveled() - (old self).traveled() <= 1
 
   @steps += @speed
   @ticks += 1
-  if sign_to_obey(road, @traveled()) is some(zone) { @limit = zone.limit }
-  wanted = wanted_speed(road, @traveled(), @limit) else return
+  if sign_to_obey(road, @traveled()) is some(zone) { @zone = zone }
+  wanted = @wanted_speed(road) else return
 
   // 1 km/h in every other tick is firm braking, but leaves time to answer it.
-  if @ticks % 2 == 0 { @speed += (wanted - @speed).sign() }
+  if @ticks % 2 == 0 or @driver is :leadfoot { @speed += (wanted - @speed).sign() }
 }
 
 // Returns none if there's nothing to react to, and then the driver holds the speed.
-fn wanted_speed(road: Road, traveled: Int, limit: Speed) -> Speed? {
-  if sign_to_obey(road, traveled) is some(zone) { return zone.limit }
+fn Car.wanted_speed(self, road: Road) -> Speed? {
+  if sign_to_obey(road, @traveled()) is some(zone) { return speed_for(@driver, zone) }
   for truck in road.trucks {
-    if speed_near_truck(truck.column(traveled), limit) is some(speed) { return speed }
+    if speed_near_truck(truck.column(@traveled()), @driver, @zone) is some(speed) { return speed }
   }
 
   none
@@ -113,9 +122,9 @@ fn sign_to_obey(road: Road, traveled: Int) -> Zone? {
   road.signs.first_where(sign => 0 <= sign.column(traveled) <= reaction_column)?.zone
 }
 
-table speed_near_truck(tail_column: Int, limit: Speed) -> Speed? {
-  43..=64 | _ => 65     // hanging back behind it
-  5..=42  | _ => 105    // overtaking
-  -16..=4 | _ => limit  // easing off, while its cab is still in view
-  _       | _ => none
+table speed_near_truck(tail_column: Int, driver: Driver, zone: Zone) -> Speed? {
+  43..=64 | _ | _ => driver.behind_truck
+  5..=42  | _ | _ => driver.overtaking
+  -16..=4 | _ | _ => speed_for(driver, zone)  // easing off, while its cab is still in view
+  _       | _ | _ => none
 }

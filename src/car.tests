@@ -5,37 +5,60 @@ fn Car.drive_to(edit self, road: Road, place: Int) {
 }
 
 test "the driver holds the speed on an empty road" {
-  var car = Car.new()
+  (who, speed, traveled) = each((Driver.dawdler, 70, 38), (:steady, 90, 50), (:leadfoot, 120, 66))
+  var car = Car.new(who)
   for _ in 0..100 { car.drive(Road {}) }
-  expect car.speed == 90 and car.traveled() == 50
+  expect car.speed == speed and car.traveled() == traveled
 }
 
 test "the driver waits for the player to read a sign, and has obeyed it before it's gone" {
   zones = [Zone.fields, :village, :woods, :highway, :trucks]
-  (from, to) = (each(zones), each(zones))
-  road = Road { signs: [Sign { place: 100, zone: from }, Sign { place: 300, zone: to }] }
-  var car = Car.new()
+  (who, speeds) = each(
+    (Driver.dawdler, [70, 45, 55, 85, 70]),
+    (:steady, [90, 50, 70, 110, 90]),
+    (:leadfoot, [120, 65, 90, 140, 120]),
+  )
+
+  (from, to) = (each(0..5), each(0..5))
+  road = Road {
+    signs: [Sign { place: 100, zone: zones[from] }, Sign { place: 300, zone: zones[to] }],
+  }
+
+  var car = Car.new(who)
   car.drive_to(road, 300 - 55)
-  expect car.speed == from.limit
+  expect car.speed == speeds[from]
   car.drive_to(road, 300)
-  expect car.speed == to.limit
+  expect car.speed == speeds[to]
+}
+
+test "Leadfoot changes speed twice as fast as the others" {
+  (who, speed) = each((Driver.dawdler, 70 - 10), (:steady, 90 - 10), (:leadfoot, 120 - 20))
+  var car = Car.new(who)
+  for _ in 0..20 {
+    car.drive(Road { signs: [Sign { place: 50, zone: :village }] })
+  }
+
+  expect car.speed == speed
 }
 
 test "the car stops with the sign for home in view" {
   road = Road { signs: [Sign { place: 100, zone: :village }, Sign { place: 300, zone: :home }] }
-  var car = Car.new()
+  var car = Car.new(each(Driver.all))
   car.drive_to(road, 300)
   expect car.speed == 0 and 300 - 54 < car.traveled() < 300
 }
 
-test "the driver slows behind a truck, overtakes it and goes back to the limit" {
+test "the driver slows behind a truck, overtakes it and goes back to the speed for the sign" {
   road = Road {
     signs: [Sign { place: 100, zone: :trucks }],
     trucks: [Truck { place: 300, wake: [0; wake_width] }],
   }
 
-  var car = Car.new()
-  for (tail_column, speed) in [(65, 90), (43, 65), (5, 105), (-17, 90)] {
+  (who, usual, behind, overtaking) =
+    each((Driver.dawdler, 70, 55, 85), (:steady, 90, 65, 105), (:leadfoot, 120, 70, 135))
+
+  var car = Car.new(who)
+  for (tail_column, speed) in [(65, usual), (43, behind), (5, overtaking), (-17, usual)] {
     car.drive_to(road, 300 - 2 * tail_column)
     expect car.speed == speed
   }
@@ -47,7 +70,7 @@ test "a sign comes before a truck, and signs needn't be listed in order" {
     trucks: [Truck { place: 150, wake: [0; wake_width] }],
   }
 
-  var car = Car.new()
+  var car = Car.new(:steady)
   for (place, speed) in [(100, 50), (400, 110)] {
     car.drive_to(road, place)
     expect car.speed == speed

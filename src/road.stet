@@ -8,7 +8,7 @@ pub const window_columns = 80
 pub const wrist_column = 14
 
 // In km/h.
-pub type Speed = Int where 0 <= it <= 110
+pub type Speed = Int where 0 <= it <= 140
 
 // What a sign announces.
 pub table Zone | title: Str  | limit: Speed {

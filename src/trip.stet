@@ -28,7 +28,7 @@ pub fn Trip.new(seed: Int) -> Trip {
   claim result.card.last_result() is none
 
   planned = route.plan(seed)
-  driven = Car.new()
+  driven = Car.new(:steady)
   Trip {
     road: planned.road,
     card: Scorecard.new(planned.objects),

@@ -1,0 +1,25 @@
+// Who can be at the wheel, and how fast each of them goes.
+import ./road { Speed, Zone }
+
+pub table Driver | title: Str | behind_truck: Speed | overtaking: Speed {
+  dawdler        | "Dawdler"  | 55                  | 85
+  steady         | "Steady"   | 65                  | 105
+  leadfoot       | "Leadfoot" | 70                  | 135
+}
+
+// The speed that a sign brings this driver to, whatever its limit.
+pub table speed_for(driver: Driver, zone: Zone) -> Speed {
+  :dawdler  | :fields or :trucks => 70
+  :dawdler  | :village           => 45
+  :dawdler  | :woods             => 55
+  :dawdler  | :highway           => 85
+  :steady   | :fields or :trucks => 90
+  :steady   | :village           => 50
+  :steady   | :woods             => 70
+  :steady   | :highway           => 110
+  :leadfoot | :fields or :trucks => 120
+  :leadfoot | :village           => 65
+  :leadfoot | :woods             => 90
+  :leadfoot | :highway           => 140
+  _         | :home              => 0
+}
