@@ -1,5 +1,5 @@
 // The driver, who reacts to the road and takes no notice of the passenger.
-import ./driver { Driver, speed_for }
+import ./driver { Choice, Driver, speed_for }
 import ./road { Road, Sign, Speed, Zone, sign_width, truck_width, window_columns }
 
 // The car covers a step in each tick for each km/h. No speed comes to a whole column in a tick, so
@@ -12,12 +12,16 @@ const reaction_column = 54
 pub type Car {
   pub readonly steps: Size = 0,
   pub readonly ticks: Int = 0,
-  pub readonly driver: Driver,
+  pub readonly choice: Choice,
+  pub readonly driver: Driver,  // who is at the wheel now
   pub readonly speed: Speed,
-  zone: Zone = :fields,  // from the last sign
+  zone: Zone = :fields,    // from the last sign
+  takeover: Sign? = none,  // where the wheel last changed hands
 }
 
-pub fn Car.new(driver: Driver) -> Car { Car { driver, speed: speed_for(driver, :fields) } }
+pub fn Car.new(choice: Choice) -> Car {
+  Car { choice, driver: choice.first_driver, speed: speed_for(choice.first_driver, :fields) }
+}
 
 // In columns.
 pub fn Car.traveled(self) -> Size { @steps / steps_per_column }
@@ -36,24 +40,43 @@ pub spec fn has_cause_in_view(road: Road, traveled: Int) -> Bool {
   road.signs.any(sign => is_sign_in_view(sign, traveled)) or has_truck_in_view(road, traveled)
 }
 
-// The speed has gone 1 km/h toward `wanted` if this is an even tick or Leadfoot is driving, and
-// otherwise hasn't changed.
-spec fn has_eased_toward(before: Car, after: Car, wanted: Int) -> Bool {
-  if after.ticks % 2 != 0 and after.driver is not :leadfoot { return after.speed == before.speed }
+// The speed has gone 1 km/h toward `wanted` if this is an even tick, or Leadfoot is driving, or the
+// driver is taking over. Otherwise it hasn't changed.
+spec fn has_eased_toward(before: Car, after: Car, wanted: Int, is_taking_over: Bool) -> Bool {
+  is_due = after.ticks % 2 == 0 or after.driver is :leadfoot or is_taking_over
+  if not is_due { return after.speed == before.speed }
   after.speed == min(max(wanted, before.speed - 1), before.speed + 1)
 }
 
-// Drivers head for their own speed for a sign that's far enough across the window. With no such
-// sign, a truck calls for their speed behind it, then for overtaking, and then for the last sign.
-// Nothing else calls for a change.
+// The sign's own driver is at the wheel, and heads for their speed for it.
+spec fn has_heeded_sign(before: Car, after: Car, road: Road, sign: Sign) -> Bool {
+  after.zone == sign.zone
+    and after.driver == after.choice.driver_at(road, sign)
+    and (if after.driver == before.driver {
+      after.takeover == before.takeover
+    } else {
+      after.takeover == sign
+    })
+    and has_eased_toward(before, after, speed_for(after.driver, sign.zone), after.takeover == sign)
+}
+
+// A sign is heeded once it's far enough across the window. With no such sign, a truck calls for the
+// driver's speed behind it, then for overtaking, and then for the last sign. Nothing else calls for
+// a change of speed or of driver.
 spec fn has_heeded_the_road(before: Car, after: Car, road: Road) -> Bool {
   traveled = after.traveled()
   if road.signs.any(sign => 0 <= sign.column(traveled) <= 54) {
-    return has_eased_toward(before, after, speed_for(after.driver, after.zone))
-      and road.signs.any(sign => 0 <= sign.column(traveled) <= 54 and sign.zone == after.zone)
+    return road.signs.any(
+      sign => 0 <= sign.column(traveled) <= 54 and has_heeded_sign(before, after, road, sign)
+    )
   }
 
-  if after.zone != before.zone { return false }
+  if after.zone != before.zone
+      or after.driver != before.driver
+      or after.takeover != before.takeover {
+    return false
+  }
+
   if not road.trucks.any(truck => -16 <= truck.column(traveled) <= 64) {
     return after.speed == before.speed
   }
@@ -68,14 +91,14 @@ spec fn has_heeded_the_road(before: Car, after: Car, road: Road) -> Bool {
       speed_for(after.driver, after.zone)
     }
 
-    -16 <= tail <= 64 and has_eased_toward(before, after, wanted)
+    -16 <= tail <= 64 and has_eased_toward(before, after, wanted, is_taking_over: false)
   })
 }
 
 pub spec fn has_driven_one_tick(before: Car, after: Car, road: Road) -> Bool {
   after.ticks == before.ticks + 1
     and after.steps == before.steps + before.speed
-    and after.driver == before.driver
+    and after.choice == before.choice
     and has_heeded_the_road(before, after, road)
 }
 
@@ -101,16 +124,27 @@ pub fn Car.drive(edit self, road: Road) {
 
   @steps += @speed
   @ticks += 1
-  if sign_to_obey(road, @traveled()) is some(zone) { @zone = zone }
+  var is_taking_over = false
+  if sign_to_obey(road, @traveled()) is some(sign) {
+    next_driver = @choice.driver_at(road, sign)
+    if next_driver != @driver { @takeover = sign }
+    (@driver, @zone) = (next_driver, sign.zone)
+    is_taking_over = @takeover == sign
+  }
+
   wanted = @wanted_speed(road) else return
 
-  // 1 km/h in every other tick is firm braking, but leaves time to answer it.
-  if @ticks % 2 == 0 or @driver is :leadfoot { @speed += (wanted - @speed).sign() }
+  // 1 km/h in every other tick is firm braking, but leaves time to answer it. At that rate
+  // Leadfoot, or a driver who takes over in a village, wouldn't always reach a sign's speed in
+  // time.
+  if @ticks % 2 == 0 or @driver is :leadfoot or is_taking_over {
+    @speed += (wanted - @speed).sign()
+  }
 }
 
 // Returns none if there's nothing to react to, and then the driver holds the speed.
 fn Car.wanted_speed(self, road: Road) -> Speed? {
-  if sign_to_obey(road, @traveled()) is some(zone) { return speed_for(@driver, zone) }
+  if sign_to_obey(road, @traveled()) is some(sign) { return speed_for(@driver, sign.zone) }
   for truck in road.trucks {
     if speed_near_truck(truck.column(@traveled()), @driver, @zone) is some(speed) { return speed }
   }
@@ -118,8 +152,8 @@ fn Car.wanted_speed(self, road: Road) -> Speed? {
   none
 }
 
-fn sign_to_obey(road: Road, traveled: Int) -> Zone? {
-  road.signs.first_where(sign => 0 <= sign.column(traveled) <= reaction_column)?.zone
+fn sign_to_obey(road: Road, traveled: Int) -> Sign? {
+  road.signs.first_where(sign => 0 <= sign.column(traveled) <= reaction_column)
 }
 
 table speed_near_truck(tail_column: Int, driver: Driver, zone: Zone) -> Speed? {

@@ -1,5 +1,5 @@
-// Who can be at the wheel, and how fast each of them goes.
-import ./road { Speed, Zone }
+// Who can be at the wheel, how fast each of them goes, and how they take turns.
+import ./road { Road, Sign, Speed, Zone }
 
 pub table Driver | title: Str | behind_truck: Speed | overtaking: Speed {
   dawdler        | "Dawdler"  | 55                  | 85
@@ -22,4 +22,22 @@ pub table speed_for(driver: Driver, zone: Zone) -> Speed {
   :leadfoot | :woods             => 90
   :leadfoot | :highway           => 140
   _         | :home              => 0
+}
+
+// What the player can pick for a trip.
+pub table Choice | title: Str | first_driver: Driver {
+  dawdler        | "Dawdler"  | :dawdler
+  steady         | "Steady"   | :steady
+  leadfoot       | "Leadfoot" | :leadfoot
+  relay          | "Relay"    | :dawdler
+}
+
+// Returns the driver who obeys this sign.
+pub fn Choice.driver_at(self, road: Road, sign: Sign) -> Driver {
+  if self is not :relay { return @first_driver }
+  match road.signs.count(other => other.zone is :village and other.place < sign.place) {
+    0 => :dawdler
+    1 => :steady
+    else => :leadfoot
+  }
 }

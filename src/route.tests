@@ -1,5 +1,5 @@
 import ./car { Car }
-import ./driver { Driver, speed_for }
+import ./driver { Choice, speed_for }
 
 // All that the driver goes by: the signs, and where the trucks are.
 data Layout { signs: List<Sign>, truck_places: List<Int> }
@@ -29,18 +29,19 @@ test "there are only 48 layouts, so the tests can drive them all" (seed: Int) {
 }
 
 test "on every layout the driver gives warning, obeys the signs, keeps air in the wakes and gets home" {
-  // The whole of a sign shows from column 69. Leadfoot covers the 15 columns from there too soon,
-  // so that second is counted from when the sign begins to show.
-  (who, longest, shows_from) =
-    each((Driver.dawdler, 4m, 69), (Driver.steady, 3m, 69), (Driver.leadfoot, 3m, 79))
+  (choice, longest) =
+    each((Choice.dawdler, 4m), (Choice.steady, 3m), (Choice.leadfoot, 3m), (Choice.relay, 4m))
   for road in find_road_of_each_layout() {
-    var driven = Car.new(who), ticks_in_view = 0, obeyed = Set<Int>()
+    var driven = Car.new(choice), ticks_in_view = 0, obeyed = Set<Int>()
     while driven.speed > 0 {
       speed_before = driven.speed
       driven.drive(road)
       traveled = driven.traveled()
       expect 40ms * driven.ticks < longest
 
+      // The whole of a sign shows from column 69. Leadfoot reacts less than a second after that,
+      // and gives a second's warning from when the sign begins to show.
+      shows_from = if driven.driver is :leadfoot { 79 } else { 69 }
       is_in_view = road.signs.any(sign => 0 <= sign.column(traveled) <= shows_from)
         or road.trucks.any(truck => -16 <= truck.column(traveled) <= 79)
       ticks_in_view = if is_in_view { ticks_in_view + 1 } else { 0 }
@@ -48,12 +49,12 @@ test "on every layout the driver gives warning, obeys the signs, keeps air in th
 
       for sign in road.signs {
         if sign.column(traveled) != 0 { continue }
-        expect driven.speed == speed_for(who, sign.zone)
+        expect driven.speed == speed_for(driven.driver, sign.zone)
         obeyed.add(sign.place)
       }
 
       // A lull takes off at most 30 km/h, so the airspeed is never out of range.
-      expect road.gust(traveled) == 0 or driven.speed >= who.behind_truck
+      expect road.gust(traveled) == 0 or driven.speed >= driven.driver.behind_truck
     }
 
     home = road.signs.last() else panic("no signs")
