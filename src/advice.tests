@@ -51,8 +51,8 @@ test "while driving and at home, each key on the bottom line does what it says" 
       "tilt down" => game.trip.hand.tilt == max(tilt - 1, -3)
       "flatten" => game.trip.hand.tilt == 0
       "pause" => game.phase is :paused
-      "new road" => game.phase is :driving and game.trip == App.new(game.seed).trip
-      "same road" => game.phase is :driving and game.trip == App.new(before.seed).trip
+      "new road" => game.phase is :driving and game.trip == App.new(game.seed, :steady).trip
+      "same road" => game.phase is :driving and game.trip == App.new(before.seed, :steady).trip
       "quit" => player.session.has_quit()
       else => false
     }

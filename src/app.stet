@@ -1,4 +1,5 @@
 // A sitting at the game: the trip in hand, whether it's running, and the best score so far.
+import ./driver { Choice }
 import ./hand { Move }
 import ./trip { Trip, is_one_move_later, is_one_tick_later }
 
@@ -6,6 +7,7 @@ pub type Phase = title | driving | paused | arrived
 
 pub type App {
   pub readonly seed: Int,
+  pub readonly next_choice: Choice,
   pub readonly trip: Trip,
   pub readonly phase: Phase = :title,
   pub readonly best_score: Int = 0,  // of the trips that were finished
@@ -14,11 +16,11 @@ pub type App {
   claim (@phase is :arrived) == @trip.is_over()
   claim if @phase is :arrived { @best_score >= @trip.card.total() }
 
-pub fn App.new(seed: Int) -> App {
+pub fn App.new(seed: Int, choice: Choice) -> App {
   claim result.seed == seed and result.phase is :title and result.best_score == 0
-  claim result.trip == Trip.new(seed)
+  claim result.next_choice == choice and result.trip == Trip.new(seed, choice)
 
-  App { seed, trip: Trip.new(seed) }
+  App { seed, next_choice: choice, trip: Trip.new(seed, choice) }
 }
 
 // Sets off from the title, or carries on after a pause.
@@ -40,10 +42,10 @@ pub fn App.start_trip(edit self, seed: Int) {
   claim @seed == seed and @phase is :driving and @best_score == old @best_score
 
   // It's the road that the results will name, and nothing is left of the last trip.
-  claim @trip == Trip.new(seed)
+  claim @trip == Trip.new(seed, @next_choice)
   claim @trip.card.total() == 0
 
-  self = App { seed, trip: Trip.new(seed), phase: :driving, best_score: @best_score }
+  self = App { ..self, seed, trip: Trip.new(seed, @next_choice), phase: :driving }
 }
 
 pub fn App.steer(edit self, move: Move) {

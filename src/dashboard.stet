@@ -22,6 +22,7 @@ pub fn paint_header(trip: Trip, columns: Size) -> Picture {
   var header = Picture.new(columns, header_rows, trim)
   header.write(1, 0, "Score {trip.card.total().with_commas()}", notice)
   if trip.card.last_result() is some(rows) { header.write(20, 0, "Last: {verdict(rows)}", plain) }
+  header.write(32, 0, trip.car.driver.title, plain)
   done = progress_width * trip.card.passed_count() / trip.card.targets.size
   header.write(43, 0, "{"━".repeat(done)}●", good)
   header.write(44 + done, 0, "{"─".repeat(progress_width - done)} Home", faint)

@@ -96,15 +96,10 @@ test "on the highway 3° sinks gently, and 6° soars" {
   expect -2.0 < rise(:highway, 3) < -1.0 and rise(:highway, 6) > 4.0
 }
 
-// Expects the top line to have just these words before the bar for the way home.
+// Expects the top line to have just these words, and then Steady, before the bar for the way home.
 fn expect_top_line(edit player: Player, words: Str) {
   expect player.screen().lines()[0].cut_text("●").0.replace("━", "").words().list().join(" ")
-    == words
-}
-
-// Drives until the trip is this old.
-fn drive_to(edit player: Player, time: Duration) {
-  while 40ms * player.game.trip.car.ticks < time { player.game.tick() }
+    == "{words} Steady"
 }
 
 test "the top line keeps the last object's result until the next is scored" {
@@ -117,7 +112,7 @@ test "the top line keeps the last object's result until the next is scored" {
     (8s, "Score 160 Last: +50"),
     (10s, "Score 160 Last: far"),
   ] {
-    drive_to(edit player, time)
+    player.drive_to(time)
     expect_top_line(edit player, words)
   }
 }
@@ -125,7 +120,7 @@ test "the top line keeps the last object's result until the next is scored" {
 test "a bump reaches the top line only once the wrist has passed the object" {
   var player = Player()
   _ = player.press(" ")
-  drive_to(edit player, 35_400ms)
+  player.drive_to(35_400ms)
   expect player.game.trip.card.targets[17].mark is :passing(rows) and rows < 0
   expect player.screen().contains(" bump ")
   while player.game.trip.card.passed_count() == 17 {
@@ -140,7 +135,7 @@ test "the last result stays through a pause and at home, and a new trip has none
   var player = Player()
   expect_top_line(edit player, "Score 0")
   _ = player.press(" ")
-  drive_to(edit player, 5s)
+  player.drive_to(5s)
   _ = player.press("p")
   player.wait(50)
   expect_top_line(edit player, "Score 100 Last: +100")

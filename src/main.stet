@@ -46,7 +46,7 @@ fn run_on_screen(edit game: App) -> ui.Ending {
 
 fn main() -> u8 {
   options = cli.read<Options>("hand-out-the-window") catch e { return cli.report(e) }
-  var game = App.new(options.seed else route.random_seed())
+  var game = App.new(options.seed else route.random_seed(), :steady)
   ending = run_on_screen(edit game) catch e {
     return io.report(1, "hand-out-the-window: can't use the terminal: {e}")
   }

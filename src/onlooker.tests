@@ -1,8 +1,9 @@
 // Keeps the score of a whole trip from the screen alone, as someone looking over the player's
 // shoulder would, and checks the game's own score against that.
 import extra/tui { Color, Frame }
+import ./driver { Choice }
 import ./pilot
-import ./player { Player, number_after }
+import ./player { Player, number_after, tally }
 
 // Rows of an 80 by 24 screen. The sky ends at the horizon, and fingers can dip one row below it.
 const top_row = 1
@@ -150,17 +151,12 @@ fn first_columns(line: Str, count: Int) -> Text {
   line.pad_end(count).char_list().first_items(count).map(char => "{char}").join("")
 }
 
-fn tally(results: Str, title: Str) -> Int {
-  after = results.cut_text(title).1 else panic("there's no {title} in {results}")
-  after.words().first()?.to_int() else panic("there's no number after {title} in {results}")
-}
-
 test "the score and the results are what an onlooker would count, all the way home" {
   set_time_limit(120s)
 
   // On road 34, the closest pass over one object is on a screen that a key draws.
-  seed = each(1, 2, 3, 34)
-  var player = Player(seed: seed)
+  (seed, choice) = each((1, Choice.steady), (2, :steady), (3, :steady), (34, :steady), (6, :relay))
+  var player = Player(seed: seed, choice: choice)
   passed = watch_trip(edit player, [0, 1, -2, 3, 0, 6, 2])
 
   // The pilot's mistakes have to bring about every kind of outcome.

@@ -3,6 +3,7 @@
 import extra/term_ui as ui
 import extra/tui { Frame }
 import ./app { App, Phase }
+import ./driver { Choice }
 import ./view
 
 // Keys for a test to draw from.
@@ -17,8 +18,8 @@ pub table Key | bytes: Str {
 pub data Player { game: App, session: ui.Session, size: (Int, Int) }
 
 // At the title.
-pub fn Player.new(size: (Int, Int) = (80, 24), seed: Int = 1) -> Player {
-  var player = Player { game: App.new(seed), session: ui.Session.new(size), size }
+pub fn Player.new(size: (Int, Int) = (80, 24), seed: Int = 1, choice: Choice = :steady) -> Player {
+  var player = Player { game: App.new(seed, choice), session: ui.Session.new(size), size }
   _ = player.frame()
   player
 }
@@ -67,9 +68,29 @@ pub fn Player.drive_until(edit self, traveled: Int) {
   while @game.phase is :driving and @game.trip.car.traveled() < traveled { @game.tick() }
 }
 
+// Drives until the trip is this old, in the same way.
+pub fn Player.drive_to(edit self, time: Duration) {
+  while 40ms * @game.trip.car.ticks < time {
+    expect @game.phase is :driving
+    @game.tick()
+  }
+}
+
 // Reads the number that follows a word such as "Air" or "Score".
 pub fn number_after(screen: Str, word: Str) -> Int {
   after = screen.cut_text("{word} ").1 else panic("there's no {word} in {screen}")
   digits = after.cut(' ').0.replace(",", "").replace("°", "").replace("%", "")
   digits.to_int() else panic("there's no number after {word} in {screen}")
+}
+
+// Reads one of the counts in the results.
+pub fn tally(results: Str, title: Str) -> Int {
+  after = results.cut_text(title).1 else panic("there's no {title} in {results}")
+  after.words().first()?.to_int() else panic("there's no number after {title} in {results}")
+}
+
+// Reads the last word before the bar on the top line.
+pub fn name_at_wheel(screen: Str) -> Text {
+  before_bar = screen.lines()[0].cut_text("●").0.replace("━", "")
+  copy before_bar.words().last() else panic("the top line is empty in {screen}")
 }

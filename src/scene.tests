@@ -27,7 +27,7 @@ test "each notch of tilt moves the fingers, and never the wrist" {
 // things are. A truck is known by its wheels, which are alone in the bottom row.
 test "the speed changes only after a sign or a truck has been in the window for a second" {
   set_time_limit(120s)
-  var trip = Trip.new(each(1..=8)), ticks_in_view = 0, changes = 0
+  var trip = Trip.new(each(1..=8), :steady), ticks_in_view = 0, changes = 0
   while not trip.is_over() {
     speed_before = trip.car.speed
     trip.tick()
@@ -77,7 +77,7 @@ fn blank_rows_between(flier: Hand, object: Object, traveled: Int) -> Int? {
 // A wobbly flight, whose tilt is taken from `wobble` to stay near the middle of the sky.
 test "the score is what a player would count on the screen" (seed: Int, wobble: [u8; 16]) {
   set_time_limit(120s)
-  var trip = Trip.new(seed), fewest = Map<Int, Int>()
+  var trip = Trip.new(seed, :steady), fewest = Map<Int, Int>()
   while trip.car.traveled() < 400 {
     swing = Int(wobble[trip.car.ticks / 20 % 16]) % 4
     tilt = if trip.hand.underside(0) < 10 { 2 + swing } else { 2 - swing }
@@ -123,7 +123,7 @@ test "the hand stays in the window at the top and the bottom of its range" {
 }
 
 test "a truck is painted where the driver sees it, with its wake just behind" {
-  var trip = Trip.new(1)
+  var trip = Trip.new(1, :steady)
   (truck, tail) = (copy trip.road.trucks[0], each(-16, 30, 72))
   while truck.column(trip.car.traveled()) > tail { trip.tick() }
   lines = paint(trip, 80).lines().map(line => line.char_list())

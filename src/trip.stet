@@ -1,5 +1,6 @@
 // One drive, a tick at a time. This module knows nothing about the screen or the clock.
 import ./car { Car, has_cause_in_view, has_driven_one_tick }
+import ./driver { Choice }
 import ./hand { Airspeed, Hand, Move, is_steered }
 import ./road { Road, is_gust_at_wrist }
 import ./route
@@ -23,12 +24,12 @@ pub type Trip {
   // Any Trip can be painted, so the player never sees a gap or a touch that wasn't counted.
   claim is_hand_counted(@card.targets, @hand, @car.traveled())
 
-pub fn Trip.new(seed: Int) -> Trip {
+pub fn Trip.new(seed: Int, choice: Choice) -> Trip {
   claim result.card.total() == 0 and result.car.ticks == 0
   claim result.card.last_result() is none
 
   planned = route.plan(seed)
-  driven = Car.new(:steady)
+  driven = Car.new(choice)
   Trip {
     road: planned.road,
     card: Scorecard.new(planned.objects),

@@ -1,7 +1,7 @@
 import ./pilot
 
 test "every trip passes three villages at their limit, and gets home" (seed: Int) {
-  var trip = Trip.new(seed), villages = 0
+  var trip = Trip.new(seed, :steady), villages = 0
   while not trip.is_over() {
     expect tick_time * trip.car.ticks < 4m
     speed_before = trip.car.speed
@@ -15,12 +15,17 @@ test "every trip passes three villages at their limit, and gets home" (seed: Int
 }
 
 test "a seed always gives the same road, and seeds differ" {
-  expect Trip.new(7).road == Trip.new(7).road
-  expect [1, 2, 3].any(seed => Trip.new(seed).road != Trip.new(7).road)
+  expect Trip.new(7, :steady).road == Trip.new(7, :steady).road
+  expect [1, 2, 3].any(seed => Trip.new(seed, :steady).road != Trip.new(7, :steady).road)
 }
 
-test "the airspeed is the car's speed, except in the three wakes" (seed: Int) {
-  var trip = Trip.new(seed), wakes = 0, was_rough = false
+test "a seed gives the same scenery, signs and wakes whoever drives" (seed: Int, choice: Choice) {
+  (trip, usual) = (Trip.new(seed, choice), Trip.new(seed, :steady))
+  expect trip.road == usual.road and trip.card == usual.card
+}
+
+test "the airspeed is the car's speed, except in the three wakes" (seed: Int, choice: Choice) {
+  var trip = Trip.new(seed, choice), wakes = 0, was_rough = false
   while not trip.is_over() {
     trip.tick()
     is_rough = trip.airspeed() != trip.car.speed
@@ -38,8 +43,9 @@ test "the airspeed is the car's speed, except in the three wakes" (seed: Int) {
 
 test "the objects start ahead of the hand, never overlap, and are all behind it at home" (
   seed: Int,
+  choice: Choice,
 ) {
-  var trip = Trip.new(seed), free_from = 45
+  var trip = Trip.new(seed, choice), free_from = 45
   for object in trip.card.targets.map(target => target.object) {
     expect object.place >= free_from
     free_from = object.place + object.kind.width()
@@ -51,7 +57,7 @@ test "the objects start ahead of the hand, never overlap, and are all behind it 
 }
 
 fn percent_for_pilot(seed: Int) -> Int {
-  var trip = Trip.new(seed)
+  var trip = Trip.new(seed, :steady)
   while not trip.is_over() {
     if pilot.next_move(trip) is some(move) { trip.steer(move) }
     trip.tick()
@@ -61,7 +67,7 @@ fn percent_for_pilot(seed: Int) -> Int {
 }
 
 fn percent_for_fixed_tilt(seed: Int, tilt: Int) -> Int {
-  var trip = Trip.new(seed)
+  var trip = Trip.new(seed, :steady)
   trip.steer(:flatten)
   for _ in 0..tilt { trip.steer(:tilt_up) }
   while not trip.is_over() { trip.tick() }

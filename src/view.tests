@@ -69,7 +69,7 @@ test "nothing moves on the title or in a pause, not even the wrist" {
   var player = Player()
   expect player.press("w").contains("HAND OUT THE WINDOW")
   player.wait(5)
-  expect player.game.trip == App.new(1).trip
+  expect player.game.trip == App.new(1, :steady).trip
 
   _ = player.press(each(" ", "\r"))
   player.wait(5)
@@ -155,7 +155,7 @@ test "home shows the results, and another trip keeps only the best score" {
   key = each("r", "\r")
   expect player.press(key).contains("Score 0 ")
   expect player.game.phase is :driving and player.game.best_score == total
-  expect (player.game.trip == App.new(1).trip) == (key == "r")
+  expect (player.game.trip == App.new(1, :steady).trip) == (key == "r")
 
   // This trip is spent diving, so it scores nothing.
   _ = player.press("sssss")
@@ -169,7 +169,7 @@ test "R drives the same road again, whichever it was" {
   _ = player.press(" ")
   player.drive_until(9_999)
   _ = player.press("r")
-  expect player.game.seed == 77 and player.game.trip == App.new(77).trip
+  expect player.game.seed == 77 and player.game.trip == App.new(77, :steady).trip
 }
 
 type Act = key(Key) | wait | resize(Columns, Rows)

@@ -1,0 +1,76 @@
+// Whole trips with each choice of driver, in which no key is pressed after setting off.
+import ./player { Player, name_at_wheel, number_after, tally }
+
+fn set_off(seed: Int, choice: Choice) -> Player {
+  var player = Player(seed: seed, choice: choice)
+  _ = player.press(" ")
+  player
+}
+
+test "a trip starts at its first driver's speed for the open road, with the level tilt" {
+  (choice, name, gauges) = each(
+    (Choice.dawdler, "Dawdler", [9, 98, 70]),
+    (:steady, "Steady", [6, 108, 90]),
+    (:leadfoot, "Leadfoot", [3, 96, 120]),
+    (:relay, "Dawdler", [9, 98, 70]),
+  )
+
+  var player = Player(choice: choice)
+  for screen in [player.screen(), player.press(" ")] {
+    expect name_at_wheel(screen) == name
+    expect ["Tilt", "Lift", "Car"].map(word => number_after(screen.lines()[22], word)) == gauges
+  }
+}
+
+fn expect_speeds(edit player: Player, speeds: [(Duration, Int)]) {
+  for (time, speed) in speeds {
+    player.drive_to(time)
+    expect number_after(player.screen(), "Car") == speed
+  }
+}
+
+// The counts are of the objects that were skimmed, close, too far and bumped.
+fn expect_results(edit player: Player, time: Duration, score: Str, counts: [Int]) {
+  player.drive_until(9_999)
+  expect time - 500ms < 40ms * player.game.trip.car.ticks < time + 500ms
+  results = player.screen()
+  expect results.contains("You scored {score} on road")
+  titles = [
+    "Skimmed, with no row clear",
+    "Close, with 1 to 3 rows clear",
+    "Too far above",
+    "Bumped",
+  ]
+  for i, title in titles { expect tally(results, title) == counts[i] }
+}
+
+test "Dawdler on road 1" {
+  var player = set_off(1, :dawdler)
+  expect_speeds(edit player, [(22s, 55), (29s, 85), (58s, 45)])
+  lines = player.screen().lines().map(line => copy line)
+  expect lines[16].contains("VILLAGE") and lines[17].trim() == "50"
+  expect_results(edit player, 201_500ms, "605 of 7,500", [4, 7, 21, 43])
+}
+
+test "Leadfoot on road 1" {
+  var player = set_off(1, :leadfoot)
+  expect_speeds(edit player, [(14s, 70), (18s, 135), (20_600ms, 120), (65s, 140), (79s, 65)])
+  expect_results(edit player, 128s, "525 of 7,500", [4, 3, 9, 59])
+}
+
+test "a relay on road 6" {
+  var player = set_off(6, :relay)
+  for (time, name, speed) in [
+    (74s, "Dawdler", 45),
+    (78s, "Steady", 110),
+    (124s, "Steady", 50),
+    (130s, "Leadfoot", 120),
+  ] {
+    expect_speeds(edit player, [(time, speed)])
+    expect name_at_wheel(player.screen()) == name and player.screen().contains("Tilt 9°")
+  }
+
+  player.drive_until(9_999)
+  expect player.screen().contains("You scored 495 of 7,800")
+    and name_at_wheel(player.screen()) == "Leadfoot"
+}
