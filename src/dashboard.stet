@@ -1,6 +1,7 @@
 // Paints the score above the window, and the door below it with its gauges.
 import ./app { Phase }
-import ./hand { Hand, degrees_per_notch, max_safe_tilt, max_tilt, min_tilt, weight }
+import ./driver { Driver, speed_for }
+import ./hand { Airspeed, Hand, degrees_per_notch, max_safe_tilt, max_tilt, min_tilt, weight }
 import ./picture { Color, Picture }
 import ./road { Zone, sign_width, window_columns, wrist_column }
 import ./score { points }
@@ -43,13 +44,15 @@ pub fn paint_door(trip: Trip, phase: Phase, columns: Size, rows: Size) -> Pictur
   }
 
   paint_tilt(edit door, trip.hand)
-  lift_percent = trip.hand.lift(trip.airspeed()) * 100 / weight
-  door.write(33, 1, "Lift {lift_percent}%", if lift_percent >= 100 { good } else { plain })
+  percent = lift_percent(trip.hand, trip.airspeed())
+  door.write(33, 1, "Lift {percent}%", if percent >= 100 { good } else { plain })
   door.write(48, 1, "Air {trip.airspeed()} km/h", plain)
   door.write(65, 1, "Car {trip.car.speed} km/h", faint)
   door.write(1, 2, key_help(phase), faint)
   door
 }
+
+fn lift_percent(flier: Hand, airspeed: Airspeed) -> Int { flier.lift(airspeed) * 100 / weight }
 
 table stall_advice(phase: Phase) -> Str? {
   :driving           => "STALLED! Flatten your hand with Space."
@@ -62,20 +65,29 @@ table key_help(phase: Phase) -> Str {
   :arrived                      => "Enter new road   R same road   Q quit"
 }
 
-table air_to_come(zone: Zone) -> Str {
-  :fields  => "Open road: brisk air. About 6° holds you level."
-  :village => "Village: weak air. Climb early, then about 18° holds you level."
-  :woods   => "Bends: softer air. About 9° holds you level."
-  :highway => "Highway: fierce air. 3° sinks gently, and 6° soars."
-  :trucks  => "Trucks ahead: we'll slow behind one, then pass it through rough air."
-  :home    => "Home: the air is about to run out."
+fn air_to_come(zone: Zone, driver: Driver) -> Text {
+  speed = speed_for(driver, zone)
+  level = Hand.new(speed)
+  forecast = "{driver.title} will do {speed} km/h, "
+    + "where {level.tilt * degrees_per_notch}° gives {lift_percent(level, speed)}% lift."
+
+  match zone {
+    :fields => "Open road: {forecast}"
+    :village => "Village: {forecast} Climb early."
+    :woods => "Bends: {forecast}"
+    :highway => "Highway: {forecast}"
+    :trucks => "Trucks ahead: {forecast}"
+    :home => "Home: the air is about to run out."
+  }
 }
 
 // Spells out the sign or the truck that's coming up.
-fn hint(trip: Trip) -> Str? {
+fn hint(trip: Trip) -> Text? {
   traveled = trip.car.traveled()
   for sign in trip.road.signs {
-    if -sign_width < sign.column(traveled) < window_columns { return air_to_come(sign.zone) }
+    if -sign_width < sign.column(traveled) < window_columns {
+      return air_to_come(sign.zone, trip.car.choice.driver_at(trip.road, sign))
+    }
   }
 
   if trip.road.trucks.any(truck => wrist_column < truck.column(traveled) < window_columns) {

@@ -1,4 +1,6 @@
-import ./player { Player, number_after }
+import ./driver { Choice }
+import ./layouts { find_seed_of_each_layout }
+import ./player { Player, name_at_wheel, number_after }
 
 // The marks of a wake that can be seen in the wrist's column.
 fn marks_at_wrist(screen: Str) -> Set<Char> {
@@ -41,17 +43,20 @@ fn read_sign(screen: Str, column: Int) -> List<Text> {
   })
 }
 
-test "each sign shows the speed that the driver goes on to do, and has its hint" {
+test "each sign shows the speed that Steady goes on to do, and has its hint" {
   var player = Player(seed: each(1..=4)), seen = Set<Zone>()
   _ = player.press(" ")
   for sign in copy player.game.trip.road.signs {
     (title, number, advice) = match sign.zone {
-      :fields => ("OPEN ROAD", "90", "Open road: brisk air. About 6° holds you level.")
-      :village =>
-        ("VILLAGE", "50", "Village: weak air. Climb early, then about 18° holds you level.")
-      :woods => ("BENDS", "70", "Bends: softer air. About 9° holds you level.")
-      :highway => ("HIGHWAY", "110", "Highway: fierce air. 3° sinks gently, and 6° soars.")
-      :trucks => ("TRUCKS", "90", "Trucks ahead: we'll slow behind one")
+      :fields => ("OPEN ROAD", "90", "Open road: Steady will do 90 km/h, where 6° gives 108% lift.")
+      :village => (
+        "VILLAGE",
+        "50",
+        "Village: Steady will do 50 km/h, where 18° gives 100% lift. Climb early.",
+      )
+      :woods => ("BENDS", "70", "Bends: Steady will do 70 km/h, where 9° gives 98% lift.")
+      :highway => ("HIGHWAY", "110", "Highway: Steady will do 110 km/h, where 3° gives 80% lift.")
+      :trucks => ("TRUCKS", "90", "Trucks ahead: Steady will do 90 km/h, where 6° gives 108% lift.")
       :home => ("HOME", "STOP", "Home: the air is about to run out.")
     }
 
@@ -75,25 +80,118 @@ test "each sign shows the speed that the driver goes on to do, and has its hint"
   expect seen.size == Zone.all.size
 }
 
-// How far the hand rises in two seconds at a zone's speed limit, in rows.
-fn rise(zone: Zone, degrees: Int) -> F64 {
-  var flier = Hand.new(90)
-  flier.set_tilt(degrees / 3)
-  for _ in 0..50 { flier = flier.flown(zone.limit) }
-  F64(flier.height - Hand.new(90).height) / F64(hand.steps_per_row)
+test "the advice at a sign, on the whole screen" {
+  (seed, choice, time, advice) = each(
+    (
+      1,
+      Choice.steady,
+      43s,
+      "Village: Steady will do 50 km/h, where 18° gives 100% lift. Climb early.",
+    ),
+    (
+      1,
+      Choice.dawdler,
+      58s,
+      "Village: Dawdler will do 45 km/h, where 21° gives 94% lift. Climb early.",
+    ),
+    (1, Choice.leadfoot, 65s, "Highway: Leadfoot will do 140 km/h, where 3° gives 130% lift."),
+    (
+      1,
+      Choice.leadfoot,
+      79s,
+      "Village: Leadfoot will do 65 km/h, where 12° gives 112% lift. Climb early.",
+    ),
+    (6, Choice.relay, 74s, "Highway: Steady will do 110 km/h, where 3° gives 80% lift."),
+    (6, Choice.relay, 124s, "Trucks ahead: Leadfoot will do 120 km/h, where 3° gives 96% lift."),
+  )
+
+  var player = Player(seed: seed, choice: choice)
+  _ = player.press(" ")
+  player.drive_to(time)
+  expect advice_on(player.screen()) == advice
 }
 
-test "the tilt that a hint gives does hold you level, and better than any other" {
-  zone = each(Zone.fields, :village, :woods)
-  degrees = number_after(air_to_come(zone).lower_ascii(), "about")
-  expect rise(zone, degrees).abs() < 0.75
-  for other in -9..=36 by 3 {
-    expect other == degrees or rise(zone, other).abs() > rise(zone, degrees).abs()
+test "a stall's advice comes before a sign's" {
+  var player = Player(choice: :dawdler)
+  _ = player.press(" ")
+  player.drive_to(58s)
+  steep = player.press("wwwwww")
+  expect steep.contains("Tilt 27°") and steep.contains("Lift 121%")
+  stalled = player.press("w")
+  expect stalled.contains("Lift 0%")
+    and advice_on(stalled) == "STALLED! Flatten your hand with Space."
+}
+
+// Returns the top line, the advice and the gauges. Leaving out the window saves most of the time.
+fn read_dashboard(trip: Trip) -> (Text, Text, Text) {
+  door = paint_door(trip, :driving, 80, door_rows).lines()
+  (paint_header(trip, 80).lines()[0], door[0].trim(), door[1])
+}
+
+fn drive_until(edit trip: Trip, traveled: Int) {
+  while trip.car.traveled() < traveled {
+    expect not trip.is_over()
+    trip.tick()
   }
 }
 
-test "on the highway 3° sinks gently, and 6° soars" {
-  expect -2.0 < rise(:highway, 3) < -1.0 and rise(:highway, 6) > 4.0
+// What's expected is read from the advice itself, and not from the drivers' table.
+test "on every layout and with every choice, a sign's advice comes a second early, and comes true" {
+  set_time_limit(120s)
+  choice = each(Choice.all)
+  for seed in find_seed_of_each_layout() {
+    var trip = Trip.new(seed, choice)
+    for sign in copy trip.road.signs {
+      drive_until(edit trip, sign.place - 79)
+      (advice, speed_before) = (read_dashboard(trip).1, trip.car.speed)
+      for _ in 0..25 {
+        trip.tick()
+        expect trip.car.speed == speed_before and hint(trip) == advice
+      }
+
+      if sign.zone is :home { continue }
+      expect advice.ends_with(
+        if sign.zone is :village { "% lift. Climb early." } else { "% lift." }
+      )
+      trip.steer(:flatten)
+      for _ in 0..number_after(advice, "where") / 3 { trip.steer(:tilt_up) }
+
+      // It's true from before the sign starts to leave the window until the last of it does.
+      for column in [0, -10] {
+        drive_until(edit trip, sign.place - column)
+        (top_line, advice_now, gauges) = read_dashboard(trip)
+        expect advice_now == advice
+        expect advice.contains(
+          ": {name_at_wheel(top_line)} will do {number_after(gauges, "Car")} km/h, "
+        )
+        expect advice.contains(
+          "where {number_after(gauges, "Tilt")}° gives {number_after(gauges, "Lift")}% lift."
+        )
+      }
+    }
+  }
+}
+
+// How far the hand rises in two seconds at this speed, in rows.
+fn rise(speed: Airspeed, degrees: Int) -> F64 {
+  var flier = Hand.new(90)
+  flier.set_tilt(degrees / 3)
+  for _ in 0..50 { flier = flier.flown(speed) }
+  F64(flier.height - Hand.new(90).height) / F64(hand.steps_per_row)
+}
+
+test "the tilt that a hint gives holds you level better than any other" {
+  (who, zone) = (each(Driver.all), each(Zone.fields, :village, :woods, :highway, :trucks))
+  advice = air_to_come(zone, who)
+  (speed, degrees) = (number_after(advice, "do"), number_after(advice, "where"))
+  if who is :steady and zone is not :highway { expect rise(speed, degrees).abs() < 0.75 }
+  for other in -9..=36 by 3 {
+    expect other == degrees or rise(speed, other).abs() > rise(speed, degrees).abs()
+  }
+}
+
+test "at 110 km/h 3° sinks gently, and 6° soars" {
+  expect -2.0 < rise(110, 3) < -1.0 and rise(110, 6) > 4.0
 }
 
 // Expects the top line to have just these words, and then Steady, before the bar for the way home.

@@ -1,37 +1,17 @@
 import ./car { Car }
 import ./driver { Choice, speed_for }
-
-// All that the driver goes by: the signs, and where the trucks are.
-data Layout { signs: List<Sign>, truck_places: List<Int> }
-
-fn layout_of(road: Road) -> Layout {
-  Layout { signs: road.signs, truck_places: road.trucks.map(truck => truck.place) }
-}
-
-// The three kinds of countryside come in 6 orders, and each comes before or after its truck.
-const layout_count = 6 * 2 * 2 * 2
-
-fn find_road_of_each_layout() -> List<Road> {
-  var roads = List<Road>()
-  for seed in 0..1_000 {
-    if roads.size == layout_count { break }
-    planned = plan(seed)
-    if roads.all(known => layout_of(known) != layout_of(planned.road)) { roads.push(planned.road) }
-  }
-
-  roads
-}
+import ./layouts { find_seed_of_each_layout, layout_of }
 
 test "there are only 48 layouts, so the tests can drive them all" (seed: Int) {
-  roads = find_road_of_each_layout()
-  expect roads.size == 48
-  expect roads.any(known => layout_of(known) == layout_of(plan(seed).road))
+  seeds = find_seed_of_each_layout()
+  expect seeds.size == 48
+  expect seeds.map(known => layout_of(known)).has(layout_of(seed))
 }
 
 test "on every layout the driver gives warning, obeys the signs, keeps air in the wakes and gets home" {
   (choice, longest) =
     each((Choice.dawdler, 4m), (Choice.steady, 3m), (Choice.leadfoot, 3m), (Choice.relay, 4m))
-  for road in find_road_of_each_layout() {
+  for road in find_seed_of_each_layout().map(seed => plan(seed).road) {
     var driven = Car.new(choice), ticks_in_view = 0, obeyed = Set<Int>()
     while driven.speed > 0 {
       speed_before = driven.speed

@@ -30,7 +30,8 @@ test "a sign and its hint come into view before the driver slows" {
   signs = copy player.game.trip.road.signs
   village = signs.first_where(sign => sign.zone is :village) else panic("no village")
   while village.column(player.game.trip.car.traveled()) > 60 { player.game.tick() }
-  expect player.screen().contains("VILLAGE") and player.screen().contains("Village: weak air")
+  expect player.screen().contains("VILLAGE")
+    and player.screen().contains("Village: Steady will do 50")
   expect player.game.trip.car.speed >= 70
 }
 
