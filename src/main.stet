@@ -7,6 +7,7 @@ import screen_io { ScreenIo }
 import terminal
 import extra/term_ui as ui
 import ./app { App }
+import ./driver { Choice }
 import ./freeze
 import ./route
 import ./view
@@ -16,10 +17,11 @@ claim never uses App.tick except [view.show]
 
 // Tilt a hand in a car's slipstream, and skim the scenery.
 data Options {
-  seed: Int?,  // drive the road with this number, and not a random one
+  seed: Int?,                // drive the road with this number, and not a random one
+  driver: Choice = :steady,  // who drives
 }
 
-Options is cli.Cli { seed as "--seed N" }
+Options is cli.Cli { seed as "--seed N", driver as "--driver NAME" }
 
 // How long the program has to finish after a signal such as SIGTERM.
 const time_to_stop = 5s
@@ -46,7 +48,7 @@ fn run_on_screen(edit game: App) -> ui.Ending {
 
 fn main() -> u8 {
   options = cli.read<Options>("hand-out-the-window") catch e { return cli.report(e) }
-  var game = App.new(options.seed else route.random_seed(), :steady)
+  var game = App.new(options.seed else route.random_seed(), options.driver)
   ending = run_on_screen(edit game) catch e {
     return io.report(1, "hand-out-the-window: can't use the terminal: {e}")
   }

@@ -6,6 +6,7 @@ import tasks
 import unix { FakeTerminal }
 import extra/tui
 import ./app { Phase }
+import ./driver { Choice }
 import ./player { Key, Player }
 
 with Env = FakeEnv.new(),
@@ -47,6 +48,14 @@ test "a seed that isn't a number is refused" {
   expect main() == 2 and Terminal.mode is :normal
 }
 
+test "an unknown driver is refused with all four names, and the screen is left alone" {
+  Env.arguments = ["--driver", each("fast", "", "Steady", "lead", "1")]
+  expect main() == 2 and Terminal.set_input_mode.calls.is_empty() and Stdout.out.is_empty()
+  expect Log.lines.any(
+    line => ["dawdler", "steady", "leadfoot", "relay"].all(name => line.contains(name))
+  )
+}
+
 const leave_screen = "\x1b[?1049l"
 
 // Returns what was on the screen just before the program last gave the terminal back.
@@ -66,6 +75,25 @@ test "--seed drives that road, at 25 ticks a second" {
   expect main() == 0
 
   var player = Player(seed: seed)
+  _ = player.press(" ")
+  player.wait(50)
+  expect last_screen() == player.screen()
+}
+
+test "--driver chooses who drives" {
+  run_as_written()
+  (name, choice) = each(
+    ("dawdler", Choice.dawdler),
+    ("steady", Choice.steady),
+    ("leadfoot", Choice.leadfoot),
+    ("relay", Choice.relay),
+  )
+  Env.arguments = ["--seed", "1", "--driver", name]
+  Stdin.after(1s, " ")
+  Stdin.after(3020ms, "q")
+  expect main() == 0
+
+  var player = Player(choice: choice)
   _ = player.press(" ")
   player.wait(50)
   expect last_screen() == player.screen()
