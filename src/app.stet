@@ -1,4 +1,4 @@
-// A sitting at the game: the trip in hand, whether it's running, and the best score so far.
+// A sitting at the game: the trip in hand, whether it's running, and the best scores so far.
 import ./driver { Choice }
 import ./hand { Move }
 import ./trip { Trip, is_one_move_later, is_one_tick_later }
@@ -10,14 +10,17 @@ pub type App {
   pub readonly next_choice: Choice,
   pub readonly trip: Trip,
   pub readonly phase: Phase = :title,
-  pub readonly best_score: Int = 0,  // of the trips that were finished
+  pub readonly best_scores: Map<Choice, Int> = Map(),  // of the trips that were finished
 }
   // The results show exactly when the car has stopped, and then that trip counts toward the best.
   claim (@phase is :arrived) == @trip.is_over()
-  claim if @phase is :arrived { @best_score >= @trip.card.total() }
+  claim if @phase is :arrived { @best_score(@trip.car.choice) >= @trip.card.total() }
+
+pub fn App.best_score(self, choice: Choice) -> Int { @best_scores.get(choice) else 0 }
 
 pub fn App.new(seed: Int, choice: Choice) -> App {
-  claim result.seed == seed and result.phase is :title and result.best_score == 0
+  claim result.seed == seed and result.phase is :title
+  claim every other: Choice { result.best_score(other) == 0 }
   claim result.next_choice == choice and result.trip == Trip.new(seed, choice)
 
   App { seed, next_choice: choice, trip: Trip.new(seed, choice) }
@@ -26,20 +29,20 @@ pub fn App.new(seed: Int, choice: Choice) -> App {
 // Sets off from the title, or carries on after a pause.
 pub fn App.resume(edit self) {
   claim @phase == if old @phase == :arrived { Phase.arrived } else { Phase.driving }
-  claim @trip == old @trip and @seed == old @seed and @best_score == old @best_score
+  claim @trip == old @trip and @seed == old @seed and @best_scores == old @best_scores
 
   if @phase is :title | :paused { @phase = :driving }
 }
 
 pub fn App.pause(edit self) {
   claim @phase == if old @phase == :driving { Phase.paused } else { old @phase }
-  claim @trip == old @trip and @seed == old @seed and @best_score == old @best_score
+  claim @trip == old @trip and @seed == old @seed and @best_scores == old @best_scores
 
   if @phase is :driving { @phase = :paused }
 }
 
 pub fn App.start_trip(edit self, seed: Int) {
-  claim @seed == seed and @phase is :driving and @best_score == old @best_score
+  claim @seed == seed and @phase is :driving and @best_scores == old @best_scores
 
   // It's the road that the results will name, and nothing is left of the last trip.
   claim @trip == Trip.new(seed, @next_choice)
@@ -53,7 +56,7 @@ pub fn App.steer(edit self, move: Move) {
   claim @trip.hand.height == old @trip.hand.height and @trip.hand.climb == old @trip.hand.climb
   claim @trip.car == old @trip.car and @trip.road == old @trip.road
   claim @trip.card.total() == (old @trip).card.total()
-  claim @phase == old @phase and @seed == old @seed and @best_score == old @best_score
+  claim @phase == old @phase and @seed == old @seed and @best_scores == old @best_scores
 
   // A key always works on a running trip, and only there.
   claim if @phase is :driving {
@@ -71,17 +74,22 @@ pub fn App.tick(edit self) {
 
   claim @phase == if is_running and @trip.is_over() { Phase.arrived } else { old @phase }
   claim @seed == old @seed
-  claim @best_score
-    == if is_running and @trip.is_over() {
-      max(old @best_score, @trip.card.total())
-    } else {
-      old @best_score
-    }
+
+  // A finished trip counts toward the best for its own choice, and for no other.
+  claim @trip.car.choice == old @trip.car.choice
+  claim every choice: Choice {
+    @best_score(choice)
+      == if is_running and @trip.is_over() and choice == @trip.car.choice {
+        max((old self).best_score(choice), @trip.card.total())
+      } else {
+        (old self).best_score(choice)
+      }
+  }
 
   if @phase is not :driving { return }
   @trip.tick()
   if @trip.is_over() {
     @phase = :arrived
-    @best_score = max(@best_score, @trip.card.total())
+    @best_scores[@trip.car.choice] = max(@best_score(@trip.car.choice), @trip.card.total())
   }
 }

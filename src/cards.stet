@@ -32,6 +32,7 @@ const instructions: List<Text> = [
 
 fn results(game: App) -> List<Text> {
   card = game.trip.card
+  choice = game.trip.car.choice
   scored = "You scored {card.total().with_commas()} of {card.best_possible().with_commas()}"
   road = "on road {game.seed}."
 
@@ -45,7 +46,7 @@ fn results(game: App) -> List<Text> {
     tally("Too far above", card, rows => rows > 3),
     tally("Bumped", card, rows => rows < 0),
     "",
-    "Your best so far is {game.best_score.with_commas()}.",
+    "Your best with {choice.title} is {game.best_score(choice).with_commas()}.",
     "",
     "Press Enter for a new road, or R for this one.",
   ]

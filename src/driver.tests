@@ -74,3 +74,20 @@ test "a relay on road 6" {
   expect player.screen().contains("You scored 495 of 7,800")
     and name_at_wheel(player.screen()) == "Leadfoot"
 }
+
+test "a trip counts toward the best for its own choice, once it's finished" {
+  (seed, choice, name, score) = each(
+    (1, Choice.dawdler, "Dawdler", 605),
+    (1, Choice.steady, "Steady", 885),
+    (1, Choice.leadfoot, "Leadfoot", 525),
+    (6, Choice.relay, "Relay", 495),
+  )
+
+  var player = set_off(seed, choice)
+  player.drive_to(100s)
+  expect player.game.trip.card.total() > 0 and player.game.best_score(choice) == 0
+
+  player.drive_until(9_999)
+  expect player.screen().contains("Your best with {name} is {score}.")
+  for other in Choice.all { expect other == choice or player.game.best_score(other) == 0 }
+}

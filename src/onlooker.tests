@@ -168,7 +168,7 @@ test "the score and the results are what an onlooker would count, all the way ho
   expect results.contains(
     "You scored {score.with_commas()} of {(100 * passed.size).with_commas()} on road {seed}."
   )
-  expect results.contains("Your best so far is {score.with_commas()}.")
+  expect results.contains("Your best with {choice.title} is {score.with_commas()}.")
   expect tally(results, "Skimmed, with no row clear") == passed.count(rows => rows == 0)
   expect tally(results, "Close, with 1 to 3 rows clear") == passed.count(rows => 1 <= rows <= 3)
   expect tally(results, "Too far above") == passed.count(rows => rows >= 4)

@@ -16,7 +16,7 @@ const screen_rows = header_rows + scene_rows + door_rows
 spec fn is_as_left(before: App, after: App) -> Bool {
   after.trip == before.trip
     and after.seed == before.seed
-    and after.best_score == before.best_score
+    and after.best_scores == before.best_scores
     and (after.phase == before.phase or (before.phase is :driving and after.phase is :paused))
 }
 

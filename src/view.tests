@@ -155,14 +155,14 @@ test "home shows the results, and another trip keeps only the best score" {
 
   key = each("r", "\r")
   expect player.press(key).contains("Score 0 ")
-  expect player.game.phase is :driving and player.game.best_score == total
+  expect player.game.phase is :driving and player.game.best_score(:steady) == total
   expect (player.game.trip == App.new(1, :steady).trip) == (key == "r")
 
   // This trip is spent diving, so it scores nothing.
   _ = player.press("sssss")
   while player.game.phase is :driving { player.game.tick() }
   expect player.screen().contains("You scored 0 of")
-  expect player.screen().contains("Your best so far is {total.with_commas()}.")
+  expect player.screen().contains("Your best with Steady is {total.with_commas()}.")
 }
 
 test "R drives the same road again, whichever it was" {
