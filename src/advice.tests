@@ -11,6 +11,7 @@ const wrist_keys: List<Text> = [
 table bytes_for(word: Str) -> Str? {
   "Space" => " "
   "Enter" => "\r"
+  "D"     => "d"
   "P"     => "p"
   "Q"     => "q"
   "R"     => "r"
@@ -53,6 +54,7 @@ test "while driving and at home, each key on the bottom line does what it says" 
       "pause" => game.phase is :paused
       "new road" => game.phase is :driving and game.trip == App.new(game.seed, :steady).trip
       "same road" => game.phase is :driving and game.trip == App.new(before.seed, :steady).trip
+      "driver" => game.next_choice is :leadfoot and game.trip == before.trip
       "quit" => player.session.has_quit()
       else => false
     }

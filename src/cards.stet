@@ -10,26 +10,32 @@ const card_width = 52
 
 pub fn paint(edit scene: Picture, game: App) {
   match game.phase {
-    :title => paint_card(edit scene, "HAND OUT THE WINDOW", instructions)
+    :title => paint_card(edit scene, "HAND OUT THE WINDOW", instructions(game))
     :driving => {}
     :paused => paint_card(edit scene, "PAUSED", ["Press P to drive on."])
     :arrived => paint_card(edit scene, "HOME!  {rank(game.trip.card)}", results(game))
   }
 }
 
-const instructions: List<Text> = [
-  "It's a long way home, and your hand is a plane.",
-  "Tilt it to skim the skyline without touching.",
-  "",
-  "Rows left clear     0     1     2     3",
-  "Points            100    50    25    10",
-  "",
-  "Slow air needs more tilt, so watch the signs.",
-  "Past 27° you stall, until you flatten your hand.",
-  "",
-  "Press Space to wind the window down.",
-]
+fn instructions(game: App) -> List<Text> {
+  [
+    "It's a long way home, and your hand is a plane.",
+    "Tilt it to skim the skyline without touching.",
+    "",
+    "Rows left clear     0     1     2     3",
+    "Points            100    50    25    10",
+    "",
+    "Slow air needs more tilt, so watch the signs.",
+    "Past 27° you stall, until you flatten your hand.",
+    "",
+    next_driver(game),
+    "Press Space to wind the window down.",
+  ]
+}
 
+fn next_driver(game: App) -> Text { "Next driver: {game.next_choice.title} (D changes it)" }
+
+// With any more lines, the card would cover the sign for home.
 fn results(game: App) -> List<Text> {
   card = game.trip.card
   choice = game.trip.car.choice
@@ -47,7 +53,7 @@ fn results(game: App) -> List<Text> {
     tally("Bumped", card, rows => rows < 0),
     "",
     "Your best with {choice.title} is {game.best_score(choice).with_commas()}.",
-    "",
+    next_driver(game),
     "Press Enter for a new road, or R for this one.",
   ]
 }

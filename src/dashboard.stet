@@ -62,7 +62,7 @@ table stall_advice(phase: Phase) -> Str? {
 
 table key_help(phase: Phase) -> Str {
   :title or :driving or :paused => "↑/W tilt up   ↓/S tilt down   Space flatten   P pause   Q quit"
-  :arrived                      => "Enter new road   R same road   Q quit"
+  :arrived                      => "Enter new road   R same road   D driver   Q quit"
 }
 
 fn air_to_come(zone: Zone, driver: Driver) -> Text {

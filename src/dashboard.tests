@@ -280,6 +280,6 @@ test "the bottom line has the keys for flying, except at home" {
   var player = Player()
   for keys in ["", " ", "p", "p"] { expect bottom_line(player.press(keys)) == flying }
   player.drive_until(9_999)
-  expect bottom_line(player.screen()) == "Enter new road   R same road   Q quit"
+  expect bottom_line(player.screen()) == "Enter new road   R same road   D driver   Q quit"
   expect bottom_line(player.press(each("r", "\r"))) == flying
 }

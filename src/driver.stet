@@ -32,6 +32,13 @@ pub table Choice | title: Str | first_driver: Driver {
   relay          | "Relay"    | :dawdler
 }
 
+pub table choice_after(choice: Choice) -> Choice {
+  :steady   => :leadfoot
+  :leadfoot => :relay
+  :relay    => :dawdler
+  :dawdler  => :steady
+}
+
 // Returns the driver who obeys this sign.
 pub fn Choice.driver_at(self, road: Road, sign: Sign) -> Driver {
   if self is not :relay { return @first_driver }

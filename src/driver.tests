@@ -1,5 +1,7 @@
-// Whole trips with each choice of driver, in which no key is pressed after setting off.
+// Chooses each driver, and reads the screen from the title to the results.
+import ./app { Phase }
 import ./player { Player, name_at_wheel, number_after, tally }
+import ./trip { Trip }
 
 fn set_off(seed: Int, choice: Choice) -> Player {
   var player = Player(seed: seed, choice: choice)
@@ -90,4 +92,72 @@ test "a trip counts toward the best for its own choice, once it's finished" {
   player.drive_until(9_999)
   expect player.screen().contains("Your best with {name} is {score}.")
   for other in Choice.all { expect other == choice or player.game.best_score(other) == 0 }
+}
+
+fn next_driver_line(name: Str) -> Text { "Next driver: {name} (D changes it)" }
+
+test "D goes round the choices on the title, and does nothing on the way" {
+  var player = Player()
+  expect player.screen().contains(next_driver_line("Steady"))
+  key = each("d", "D")
+  for (choice, name, speed) in [
+    ("Leadfoot", "Leadfoot", 120),
+    ("Relay", "Dawdler", 70),
+    ("Dawdler", "Dawdler", 70),
+    ("Steady", "Steady", 90),
+  ] {
+    title = player.press(key)
+    expect title.contains("HAND OUT THE WINDOW") and title.contains(next_driver_line(choice))
+    expect name_at_wheel(title) == name and number_after(title, "Car") == speed
+  }
+
+  _ = player.press(" ")
+  player.drive_to(5s)
+  for keys in ["", "p"] {
+    before = player.press(keys)
+    expect player.press(key) == before
+  }
+
+  _ = player.press("p")
+  player.drive_until(9_999)
+  results = player.screen()
+  expect results.contains("You scored 885 of 7,500")
+    and results.contains(next_driver_line("Steady"))
+}
+
+test "the next trip uses the choice, however it's started" {
+  (phase, start) =
+    each((Phase.title, " "), (:title, "\r"), (:title, "p"), (:arrived, "\r"), (:arrived, "r"))
+  (keys, choice) = each(("d", Choice.leadfoot), ("dd", Choice.relay), ("ddd", Choice.dawdler))
+  var player = Player.in_phase(phase)
+  _ = player.press(keys + start)
+  expect player.game.phase is :driving and player.game.trip == Trip.new(player.game.seed, choice)
+}
+
+test "at home D changes only its own line, and each choice keeps its own best" {
+  var player = Player.in_phase(:arrived)
+  for (best, choice, next) in [
+    (885, "Steady", "Leadfoot"),
+    (525, "Leadfoot", "Relay"),
+    (410, "Relay", "Dawdler"),
+    (605, "Dawdler", "Steady"),
+  ] {
+    results = player.screen()
+    expect results.contains("You scored {best} of")
+      and results.contains("Your best with {choice} is {best}.")
+    expect results.contains(next_driver_line(choice)) and results.lines()[16].contains("HOME")
+
+    after = player.press("d")
+    expect after.contains(next_driver_line(next)) and after.lines().size == results.lines().size
+    for row, line in results.lines() {
+      expect line.contains("Next driver") or after.lines()[row] == line
+    }
+
+    // Steady's second trip is spent diving, so it scores nothing.
+    _ = player.press(if next == "Steady" { "rsssss" } else { "r" })
+    player.drive_until(9_999)
+  }
+
+  expect player.screen().contains("You scored 0 of")
+    and player.screen().contains("Your best with Steady is 885.")
 }

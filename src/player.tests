@@ -7,12 +7,13 @@ import ./driver { Choice }
 import ./view
 
 // Keys for a test to draw from.
-pub table Key | bytes: Str {
-  space       | " "
-  enter       | "\r"
-  pause       | "p"
-  again       | "r"
-  higher      | "w"
+pub table Key  | bytes: Str {
+  space        | " "
+  enter        | "\r"
+  pause        | "p"
+  again        | "r"
+  higher       | "w"
+  other_driver | "d"
 }
 
 pub data Player { game: App, session: ui.Session, size: (Int, Int) }

@@ -16,6 +16,7 @@ const screen_rows = header_rows + scene_rows + door_rows
 spec fn is_as_left(before: App, after: App) -> Bool {
   after.trip == before.trip
     and after.seed == before.seed
+    and after.next_choice == before.next_choice
     and after.best_scores == before.best_scores
     and (after.phase == before.phase or (before.phase is :driving and after.phase is :paused))
 }
@@ -77,9 +78,10 @@ fn is_suspending() -> Bool {
   is_pressed
 }
 
-type Command = resume | steer(Move) | pause | new_road | same_road
+type Command = resume | steer(Move) | pause | new_road | same_road | change_driver
 
 fn pressed_command(phase: Phase) -> Command? {
+  if phase is :title | :arrived and is_letter_pressed('d') { return :change_driver }
   match phase {
     :title | :paused => {
       if ui.is_pressed(:char(' ')) or ui.is_pressed(:enter) or is_letter_pressed('p') {
@@ -109,6 +111,7 @@ fn obey(edit game: App, command: Command) {
     :pause => game.pause()
     :new_road => game.start_trip(route.random_seed())
     :same_road => game.start_trip(game.seed)
+    :change_driver => game.change_driver()
   }
 }
 

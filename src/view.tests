@@ -115,7 +115,7 @@ test "a terminal that's too small only between two ticks pauses the trip too" {
   expect player.screen().contains("PAUSED")
 }
 
-test "Enter in a terminal that's too small doesn't throw away the instructions or the results" {
+test "in a terminal that's too small, Enter and D leave the title or the results as they were" {
   var player = Player()
   if each(false, true) {
     player.game.resume()
@@ -124,7 +124,7 @@ test "Enter in a terminal that's too small doesn't throw away the instructions o
 
   before = player.screen()
   player.resize((70, 24))
-  _ = player.press("\r")
+  _ = player.press(each("\r", "d"))
   player.wait(5)
   player.resize((80, 24))
   expect player.screen() == before
