@@ -116,6 +116,7 @@ pub fn App.tick(edit self) {
   @trip.tick()
   if @trip.is_over() {
     @phase = :arrived
-    @best_scores[@trip.car.choice] = max(@best_score(@trip.car.choice), @trip.card.total())
+    edit best = @best_scores.get_or_insert(@trip.car.choice, 0)
+    best = max(best, @trip.card.total())
   }
 }

@@ -18,6 +18,8 @@ pub type Car {
   zone: Zone = :fields,    // from the last sign
   takeover: Sign? = none,  // where the wheel last changed hands
 }
+  // Outside a relay, nobody else ever takes the wheel.
+  claim if @choice is not :relay { @driver == @choice.first_driver and @takeover is none }
 
 pub fn Car.new(choice: Choice) -> Car {
   Car { choice, driver: choice.first_driver, speed: speed_for(choice.first_driver, :fields) }

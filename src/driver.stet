@@ -41,6 +41,11 @@ pub table choice_after(choice: Choice) -> Choice {
 
 // Returns the driver who obeys this sign.
 pub fn Choice.driver_at(self, road: Road, sign: Sign) -> Driver {
+  spec villages_passed =
+    road.signs.filter(other => other.zone is :village).count(village => village.place < sign.place)
+  claim (result is :dawdler) == (self is :dawdler or (self is :relay and villages_passed == 0))
+  claim (result is :leadfoot) == (self is :leadfoot or (self is :relay and villages_passed >= 2))
+
   if self is not :relay { return @first_driver }
   match road.signs.count(other => other.zone is :village and other.place < sign.place) {
     0 => :dawdler

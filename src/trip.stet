@@ -1,7 +1,7 @@
 // One drive, a tick at a time. This module knows nothing about the screen or the clock.
 import ./car { Car, has_cause_in_view, has_driven_one_tick }
-import ./driver { Choice }
-import ./hand { Airspeed, Hand, Move, is_steered }
+import ./driver { Choice, speed_for }
+import ./hand { Airspeed, Hand, Move, is_level_tilt, is_steered }
 import ./road { Road, is_gust_at_wrist }
 import ./route
 import ./scenery { are_in_order }
@@ -27,6 +27,11 @@ pub type Trip {
 pub fn Trip.new(seed: Int, choice: Choice) -> Trip {
   claim result.card.total() == 0 and result.car.ticks == 0
   claim result.card.last_result() is none
+
+  // The first driver is at their speed for the open road, and the hand is level for that speed.
+  claim result.car.choice == choice and result.car.driver == choice.first_driver
+  claim result.car.speed == speed_for(choice.first_driver, :fields)
+  claim is_level_tilt(result.hand.tilt, result.car.speed) and not result.hand.is_stalled
 
   planned = route.plan(seed)
   driven = Car.new(choice)
