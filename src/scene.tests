@@ -1,3 +1,4 @@
+import ./driver { Choice }
 import ./hand { Tilt }
 
 fn hand_alone(flier: Hand) -> List<Text> {
@@ -25,7 +26,12 @@ test "each notch of tilt moves the fingers, and never the wrist" {
 
 // This reads the painted window, so it also checks that the painter and the driver agree on where
 // things are. A truck is known by its wheels, which are alone in the bottom row.
-test "the speed changes only after a sign or a truck has been in the window for a second" {
+fn shows_sign_or_truck(trip: Trip) -> Bool {
+  lines = paint(trip, 80).lines()
+  Zone.all.any(zone => lines[sky_rows].contains(zone.title)) or lines[scene_rows - 1].contains("▀")
+}
+
+test "Steady's speed changes only after a sign or a truck has been in the window for a second" {
   set_time_limit(120s)
   var trip = Trip.new(each(1..=8), :steady), ticks_in_view = 0, changes = 0
   while not trip.is_over() {
@@ -36,10 +42,7 @@ test "the speed changes only after a sign or a truck has been in the window for 
       continue
     }
 
-    lines = paint(trip, 80).lines()
-    is_in_view = Zone.all.any(zone => lines[sky_rows].contains(zone.title))
-      or lines[scene_rows - 1].contains("▀")
-    ticks_in_view = if is_in_view { ticks_in_view + 2 } else { 0 }
+    ticks_in_view = if shows_sign_or_truck(trip) { ticks_in_view + 2 } else { 0 }
     if trip.car.speed != speed_before {
       expect ticks_in_view >= 25
       changes += 1
@@ -47,6 +50,19 @@ test "the speed changes only after a sign or a truck has been in the window for 
   }
 
   expect changes > 400
+}
+
+test "whoever drives, the speed changes only while a sign or a truck is in the window" {
+  var trip = Trip.new(each(1, 6), each(Choice.all)), changes = 0
+  while not trip.is_over() {
+    speed_before = trip.car.speed
+    trip.tick()
+    if trip.car.speed == speed_before { continue }
+    expect shows_sign_or_truck(trip)
+    changes += 1
+  }
+
+  expect changes > 300
 }
 
 // Returns the rows of the sky that have something in them, for each of the hand's columns.
