@@ -53,3 +53,25 @@ pub fn Choice.driver_at(self, road: Road, sign: Sign) -> Driver {
     else => :leadfoot
   }
 }
+
+spec fn has_speeds(driver: Driver, speeds: [Int]) -> Bool {
+  speeds == [
+    speed_for(driver, :fields),
+    speed_for(driver, :village),
+    speed_for(driver, :woods),
+    speed_for(driver, :highway),
+    driver.behind_truck,
+    driver.overtaking,
+  ]
+}
+
+// The car's claims go by the tables above, and this ties those to the numbers that a player is
+// given.
+pub proof fn the_drivers_are_as_told(driver: Driver, zone: Zone) {
+  claim has_speeds(:dawdler, [70, 45, 55, 85, 55, 85])
+  claim has_speeds(:steady, [90, 50, 70, 110, 65, 105])
+  claim has_speeds(:leadfoot, [120, 65, 90, 140, 70, 135])
+  claim speed_for(driver, :trucks) == speed_for(driver, :fields) and speed_for(driver, :home) == 0
+  claim speed_for(:steady, zone) == zone.limit
+  claim Choice.relay.first_driver is :dawdler
+}
