@@ -1,11 +1,12 @@
 # Hand Out the Window
 
 It's a long way home, and your hand is a plane. Tilt it in the car's slipstream to skim the fences,
-barns and trees, while somebody else decides how fast you go. A trip takes under three minutes.
+barns and trees, while somebody else decides how fast you go. A trip takes two to four minutes.
 
     stet build
-    tmp/main              # a new road
-    tmp/main --seed 5     # road 5, which is the same every time
+    tmp/main                  # a new road
+    tmp/main --seed 5         # road 5, which is the same every time
+    tmp/main --driver relay   # or dawdler, steady or leadfoot
 
 It needs a UTF-8 terminal of at least 80 by 24, and looks best with 256 colors.
 
@@ -15,12 +16,18 @@ It needs a UTF-8 terminal of at least 80 by 24, and looks best with 256 colors.
 | Space | Flattens it, or sets off |
 | P | Pauses, or drives on |
 | Enter, R | At home, starts a new road, or the same one again |
+| D | On the title and at home, changes the next driver |
 | Q | Quits |
 | Ctrl-Z | Gives you your shell back. After `fg`, a trip waits in a pause |
 
-Lift is tilt times the square of the airspeed, so 6° holds you level on the open road, and a village
-takes 18°. Past 27° the hand stalls, and falls until you flatten it. Watch the signs, and the wake
-behind each truck: a blast (≈) throws you up, and a lull (·) drops you.
+Steady drives unless you choose someone else. Dawdler is slower, and Leadfoot is faster and changes
+speed twice as quickly. In Relay they take turns from the slowest to the fastest, changing after
+the first two villages. Each choice has its own best score until you quit. NOTES.md has the speeds.
+
+Lift is tilt times the square of the airspeed, so with Steady 6° holds you level on the open road,
+and a village takes 18°. Past 27° the hand stalls, and falls until you flatten it. Read the advice
+under each sign, and watch the wake behind each truck: a blast (≈) throws you up, and a lull (·)
+drops you.
 
 Each object scores once, when you've passed it, by the fewest rows that you left clear above it:
 
@@ -46,8 +53,18 @@ painted, or of which key does what.
   flat or below. Once a stalled hand has stopped rising, it falls until it reaches the horizon.
 - **The wrist** stays between the horizon and the top of its range, 12 rows up.
 - **The driver** changes speed only while a sign or a truck is placed within the window's first 80
-  columns. The change is 1 km/h in every other tick, toward the limit of a sign that's in the first
-  55 columns. With no such sign, a truck calls for 65, then 105, and then the last limit.
+  columns. The change is toward the driver's own speed for a sign that's in the first 55 columns.
+  With no such sign, a truck calls for their speed behind it, then for overtaking, and then for the
+  last sign. It's 1 km/h in every other tick, or in every tick for Leadfoot and at a sign where a
+  driver takes over. The speeds are those in NOTES.md, and at a sign Steady's is the limit.
+- **The wheel** changes hands only in Relay, and only at a sign. There, a sign is obeyed by Dawdler
+  if no village's sign comes before it, by Steady if one does, and by Leadfoot after that.
+- **A trip starts** at its first driver's speed for the open road, and no tilt up to 27° has a lift
+  that's nearer to 100% than the hand's.
+- **The choice** for the next trip moves on only on the title and at home, and a new trip uses it.
+  The title holds the very trip that will start, and one that has set off keeps its choice.
+- **The best scores** start at 0. A trip that ends raises the best for its own choice to its score,
+  if that's higher, and leaves the other three alone.
 - **Each object** keeps the smallest gap under any part of the hand, after any tick or key.
   It's scored exactly when the wrist has passed all of it, and that never changes again.
   That a gap is the rows that you'd count on the screen is only tested.
@@ -57,7 +74,7 @@ painted, or of which key does what.
   in a tick that scores an object, and a new trip has none. Its words on the top line are only
   tested.
 - **A running trip** goes on by exactly one tick when the timer beats. It stands still on the title,
-  in a pause and at home. It ends exactly when the car stops, and only then can the best score
+  in a pause and at home. It ends exactly when the car stops, and only then can a best score
   change. That the timer does beat is only tested.
 - **At Ctrl-Z, and while the terminal is frozen or under 80 by 24,** a running trip pauses at once,
   and nothing else in the game changes, whatever is pressed. Nothing else but the player's key
@@ -67,26 +84,30 @@ painted, or of which key does what.
 - The airspeed is from 0 to 200 km/h, and no number overflows.
 
 ## What's only tested
-- An onlooker who reads the screen after every tick and key of four whole trips gets the game's
+- An onlooker who reads the screen after every tick and key of five whole trips gets the game's
   score, the last result, the label on each object and the counts in the results.
-- Signs and trucks are painted where the driver sees them, for a second before the speed changes.
-  Each sign shows the speed that the driver then does, and its hint's tilt does hold you level.
+- Signs and trucks are painted where the driver sees them whenever the speed changes, and with
+  Steady for a second before. Each sign shows its limit, which is the speed that Steady then does.
+- On all 48 layouts of signs and trucks, and with all four choices, each sign's advice is up for a
+  second before the speed changes. Its driver, speed and lift are on the top line and the gauges
+  before the sign starts to leave the window. Its tilt holds you level better than any other.
 - ≈ is over a blast and · over a lull, and the gauges show the air and the lift that the hand gets.
-- On all 48 layouts of signs and trucks, the driver reaches each limit in time, is fast enough in
-  the wakes to keep the airspeed in range, and gets home past the last object. That there are no
-  other layouts is tested on generated seeds.
+- On every layout, each driver is fast enough in the wakes to keep the airspeed in range, and gets
+  home past the last object. That there are no other layouts, and that a road is the same whoever
+  drives, are tested on generated seeds.
 - Pressing the keys that a stall's advice names ends the stall. While driving and at home, each key
   on the bottom line does what it says.
-- Three trips with fixed keys give the flight and the score that were recorded for them.
-- A simple pilot scores well on generated roads, and holding one tilt doesn't.
-- The keys, the ranks, the title, `--seed`, 25 ticks a second, pausing when the real terminal
-  shrinks or stops taking output, and putting the terminal back.
+- With Steady, three trips with fixed keys give the flight and the score that were recorded before
+  there were other drivers.
+- With Steady, a simple pilot scores well on generated roads, and holding one tilt doesn't.
+- The keys, the order of the choices, the ranks, the cards, `--seed`, `--driver`, 25 ticks a second,
+  pausing when the real terminal shrinks or stops taking output, and putting the terminal back.
 - Ctrl-Z stops the program and gives a real shell back, and after `fg` the trip is paused.
 - With only 16 colors, no writing, wake or outline is the color of what's behind it. How well they
   stand out isn't checked.
 
 ## The code
-In src/, `hand`, `car`, `road`, `score`, `trip` and `app` have the rules, and `route` and `scenery`
-make the world. `scene`, `dashboard` and `cards` paint on a `picture`, and `view` has the keys.
-`freeze` notices a terminal that has stopped taking output. The tests share a `player`, who presses
-keys and reads the screen, and a `pilot`, who flies.
+In src/, `hand`, `driver`, `car`, `road`, `score`, `trip` and `app` have the rules, and `route` and
+`scenery` make the world. `scene`, `dashboard` and `cards` paint on a `picture`, and `view` has the
+keys. `freeze` notices a terminal that has stopped taking output. The tests share a `player`, who
+presses keys and reads the screen, a `pilot`, who flies, and `layouts`, which finds the 48 roads.
