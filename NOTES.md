@@ -1,7 +1,9 @@
 # Notes
 
 ## Open questions
-None.
+- Should a cheer ever cost you a sign's warning? The ticket puts the cheer in place of any advice,
+  but a long run would then hide a sign's advice until after the speed had changed, against rule 10.
+  Rule 10 is kept, and the cheer gives way for up to a second, as "Runs and cheers" says.
 
 ## Rules that must always hold
 1. My lift comes from my tilt and the airspeed right now. Nothing else pushes my hand, and a wake
@@ -17,10 +19,12 @@ None.
 7. The last result on the top line is always what the last scored object really earned.
 8. After Ctrl-Z, or a small or frozen terminal, a trip waits until I drive on.
 9. On one road and with one choice of driver, the same keys at the same moments of a trip always
-   give the same flight and score. With Steady, they're what they were before there was a choice.
+   give the same flight and score. They're what they were before there were cheers, and with Steady,
+   before there was a choice.
 10. A sign's advice is true, whoever drives. It's up for at least a second before the speed changes
     for that sign, and the car reaches that speed before the sign is gone.
 11. A trip counts only toward the best for the choice that it started with.
+12. A cheer's number is always the true length of the run that I'm on.
 
 ## The drivers
 | km/h | Open road, TRUCKS sign | Village | Bends | Highway | Behind a truck | Overtaking |
@@ -48,6 +52,17 @@ None.
 - A sign's advice names the driver who'll obey it, their speed, the level tilt and the lift that the
   gauge will then show. A village's adds "Climb early." Home's has no numbers, and a stall's advice
   comes before any other.
+
+## Runs and cheers
+- A run is objects that are scored one after another, each with no row clear. Any other result ends
+  it, and nothing else on a trip does. A new trip starts with no run. A run earns no points.
+- From the third skim of a run on, each brings a cheer such as "3 skims in a row!" as it's scored.
+  It's in green on the advice line, in place of the advice, for two seconds of driving.
+- The next skim replaces it, and gets two seconds of its own. It goes as soon as any other result is
+  scored. It stays through a pause, and there's none at home.
+- A stall's advice comes before a cheer. So does a sign's, but only in the last second before the
+  driver changes speed for it, and only until it has been up for an unbroken second. The cheer's
+  time runs on behind either.
 
 ## Other rules
 - A stalled hand has no lift at all. That's the one exception to rule 1.
