@@ -1,3 +1,4 @@
+import ./driver { Choice }
 import ./player { Key, Player }
 
 const up = "\x1b[A"
@@ -227,8 +228,16 @@ test "the marker for home moves on as the objects are passed" {
 
 // The numbers were recorded from the game, and change only if the flight or the scoring does.
 test "the same keys at the same moments give the same flight and score as ever" {
-  (seed, score, height_sum) = each((1, 590, 206823449), (2, 365, 201674421), (3, 690, 209554868))
-  var player = Player(seed: seed), heights = 0
+  (seed, choice, score, height_sum) = each(
+    (1, Choice.steady, 590, 206823449),
+    (2, :steady, 365, 201674421),
+    (3, :steady, 690, 209554868),
+    (1, :dawdler, 170, 63085634),
+    (2, :leadfoot, 350, 256826535),
+    (3, :relay, 380, 185866986),
+  )
+
+  var player = Player(seed: seed, choice: choice), heights = 0
   _ = player.press(" ")
   keys = ["w", "s", "ww", "pp", "ss", "wwwwwwww", " ww", "s", "w"]
   while player.game.phase is :driving {
