@@ -149,6 +149,18 @@ pub fn Scorecard.last_result(self) -> Int? {
   none
 }
 
+// Returns how many objects in a row have been skimmed, up to the one that was scored last.
+pub fn Scorecard.run_length(self) -> Size {
+  var length = 0
+  for target in @targets {
+    if target.mark is :scored(fewest) {
+      length = if fewest == 0 { length + 1 } else { 0 }
+    }
+  }
+
+  length
+}
+
 pub fn Scorecard.best_possible(self) -> Int { best_points * @targets.size }
 
 // Each target is the same object as before, and has seen the hand once more, at this place.

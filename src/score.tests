@@ -52,3 +52,22 @@ test "two objects that are under the hand together are scored apart" {
   expect card.targets.map(target => target.mark) == [Mark.scored(0), :scored(3)]
   expect card.total() == 110 and card.best_possible() == 200
 }
+
+fn run_of(marks: [Mark]) -> Int {
+  Scorecard { targets: marks.map(mark => Target { object: barn, mark }) }.run_length()
+}
+
+const skim = Mark.scored(0)
+
+test "a run is the skims since any other result" {
+  expect run_of([]) == 0 and run_of([:ahead]) == 0
+  expect run_of([skim, skim, skim, :ahead]) == 3
+
+  other = Mark.scored(each(-1, 1, 3, 4))
+  expect run_of([skim, skim, other, :ahead]) == 0
+  expect run_of([skim, skim, other, skim]) == 1
+}
+
+test "an object that's still being passed neither adds to a run nor ends it" {
+  expect run_of([skim, skim, :passing(each(-1, 0, 1))]) == 2
+}
