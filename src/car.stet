@@ -144,6 +144,18 @@ pub fn Car.drive(edit self, road: Road) {
   }
 }
 
+// Whether the speed will change within this many ticks, and for a sign. Nothing that the player
+// does affects the car, so that can be known ahead.
+pub fn Car.will_heed_sign_within(self, ticks: Int, road: Road) -> Bool {
+  var later = self
+  for _ in 0..ticks {
+    later.drive(road)
+    if later.speed != @speed { return sign_to_obey(road, later.traveled()) is not none }
+  }
+
+  false
+}
+
 // Returns none if there's nothing to react to, and then the driver holds the speed.
 fn Car.wanted_speed(self, road: Road) -> Speed? {
   if sign_to_obey(road, @traveled()) is some(sign) { return speed_for(@driver, sign.zone) }

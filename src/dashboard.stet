@@ -3,7 +3,7 @@ import ./app { Phase }
 import ./driver { Driver, speed_for }
 import ./hand { Airspeed, Hand, degrees_per_notch, max_safe_tilt, max_tilt, min_tilt, weight }
 import ./picture { Color, Picture }
-import ./road { Zone, sign_width, window_columns, wrist_column }
+import ./road { Zone, window_columns, wrist_column }
 import ./score { points }
 import ./trip { Trip }
 
@@ -39,6 +39,8 @@ pub fn paint_door(trip: Trip, phase: Phase, columns: Size, rows: Size) -> Pictur
   var door = Picture.new(columns, rows, trim)
   if trip.hand.is_stalled and stall_advice(phase) is some(text) {
     door.write(1, 0, text, alarm)
+  } else if trip.cheer() is some(skims) {
+    door.write(1, 0, "{skims} skims in a row!", good)
   } else if hint(trip) is some(text) {
     door.write(1, 0, text, notice)
   }
@@ -84,10 +86,8 @@ fn air_to_come(zone: Zone, driver: Driver) -> Text {
 // Spells out the sign or the truck that's coming up.
 fn hint(trip: Trip) -> Text? {
   traveled = trip.car.traveled()
-  for sign in trip.road.signs {
-    if -sign_width < sign.column(traveled) < window_columns {
-      return air_to_come(sign.zone, trip.car.choice.driver_at(trip.road, sign))
-    }
+  if trip.road.sign_in_window(traveled) is some(sign) {
+    return air_to_come(sign.zone, trip.car.choice.driver_at(trip.road, sign))
   }
 
   if trip.road.trucks.any(truck => wrist_column < truck.column(traveled) < window_columns) {

@@ -135,6 +135,10 @@ fn drive_until(edit trip: Trip, traveled: Int) {
   }
 }
 
+fn cheer_or(advice: Str, trip: Trip) -> Text {
+  if trip.cheer() is some(skims) { "{skims} skims in a row!" } else { copy advice }
+}
+
 // What's expected is read from the advice itself, and not from the drivers' table.
 test "on every layout and with every choice, a sign's advice comes a second early, and comes true" {
   set_time_limit(120s)
@@ -143,7 +147,8 @@ test "on every layout and with every choice, a sign's advice comes a second earl
     var trip = Trip.new(seed, choice)
     for sign in copy trip.road.signs {
       drive_until(edit trip, sign.place - 79)
-      (advice, speed_before) = (read_dashboard(trip).1, trip.car.speed)
+      (advice, speed_before) = (hint(trip) else panic("it has no advice"), trip.car.speed)
+      expect read_dashboard(trip).1 == cheer_or(advice, trip)
       for _ in 0..25 {
         trip.tick()
         expect trip.car.speed == speed_before and hint(trip) == advice
@@ -160,7 +165,7 @@ test "on every layout and with every choice, a sign's advice comes a second earl
       for column in [0, -10] {
         drive_until(edit trip, sign.place - column)
         (top_line, advice_now, gauges) = read_dashboard(trip)
-        expect advice_now == advice
+        expect hint(trip) == advice and advice_now == cheer_or(advice, trip)
         expect advice.contains(
           ": {name_at_wheel(top_line)} will do {number_after(gauges, "Car")} km/h, "
         )

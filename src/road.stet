@@ -47,6 +47,11 @@ pub fn Truck.gust_at(self, traveled: Int, column: Int) -> Gust? {
 
 pub data Road { signs: List<Sign> = [], trucks: List<Truck> = [] }
 
+// Returns the sign that the narrowest window shows any part of. It never shows two.
+pub fn Road.sign_in_window(self, traveled: Int) -> Sign? {
+  @signs.first_where(sign => -sign_width < sign.column(traveled) < window_columns)
+}
+
 // The wake fills the 28 columns that are just left of the truck's tail.
 spec fn is_wrist_in_wake(truck: Truck, traveled: Int) -> Bool {
   1 <= truck.column(traveled) - wrist_column <= 28

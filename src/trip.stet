@@ -8,12 +8,18 @@ import ./scenery { are_in_order }
 import ./score { Scorecard, are_marks_in_step, is_hand_counted, is_last_result_kept, has_seen_hand }
 
 pub const tick_time = 40ms
+const ticks_per_second = 25
+
+const shortest_cheered_run = 3
+const cheer_ticks = 2 * ticks_per_second
 
 pub type Trip {
   pub readonly road: Road,
   pub readonly card: Scorecard,
   pub readonly car: Car,
   pub readonly hand: Hand,
+  last_scored_tick: Int = 0,
+  advice_ticks_owed: Int = ticks_per_second,  // of the second that a sign's advice has to be up
 }
   // No object is skipped, and none is scored before the hand has passed the whole of it.
   claim are_marks_in_step(@card.targets, @car.traveled())
@@ -57,6 +63,28 @@ pub fn Trip.airspeed(self) -> Airspeed {
 
 pub fn Trip.is_over(self) -> Bool { @car.speed == 0 }
 
+// A sign's advice has to be up for a second before the speed changes, and this is its last chance.
+fn Trip.is_advice_due(self) -> Bool {
+  @advice_ticks_owed > 0 and @car.will_heed_sign_within(ticks_per_second, @road)
+}
+
+// Returns what will be owed once the advice line has stayed as it is for one more tick.
+fn Trip.next_advice_ticks_owed(self) -> Int {
+  if @road.sign_in_window(@car.traveled()) is none { return ticks_per_second }
+  if @advice_ticks_owed == 0 or @car.will_heed_sign_within(1, @road) { return 0 }
+
+  // The second has to be unbroken, so it starts again whenever the advice is covered.
+  is_covered = @hand.is_stalled or @cheer() is not none
+  if is_covered { ticks_per_second } else { @advice_ticks_owed - 1 }
+}
+
+// Returns the length of the run, while its last skim is being cheered.
+pub fn Trip.cheer(self) -> Int? {
+  if @is_over() or @car.ticks - @last_scored_tick >= cheer_ticks { return none }
+  length = @card.run_length()
+  if length < shortest_cheered_run or @is_advice_due() { none } else { length }
+}
+
 // The wrist has turned, and every object has seen where that left the fingers. Nothing else has
 // changed.
 pub spec fn is_one_move_later(before: Trip, after: Trip, move: Move) -> Bool {
@@ -91,7 +119,11 @@ pub fn Trip.tick(edit self) {
   claim is_last_result_kept(old @card, @card)
   claim if @car.speed != old @car.speed { has_cause_in_view(@road, @car.traveled()) }
 
+  @advice_ticks_owed = @next_advice_ticks_owed()
   @car.drive(@road)
   @hand = @hand.flown(airspeed_of(@car, @road))
+
+  passed_before = @card.passed_count()
   @card.observe(@hand, @car.traveled())
+  if @card.passed_count() > passed_before { @last_scored_tick = @car.ticks }
 }

@@ -1,0 +1,243 @@
+// Strings skims together, and reads the advice line.
+import extra/tui { Color }
+import ./dashboard { paint_door }
+import ./driver { Choice }
+import ./layouts { find_seed_of_each_layout }
+import ./pilot
+import ./player { Player, number_after }
+import ./trip { Trip }
+
+const truck_advice = "Truck! In its wake, a blast (≈) throws you up and a lull (·) drops you."
+
+// Sets off, and presses each of the keys at its time.
+fn play(seed: Int, choice: Choice, presses: [(Duration, Str)]) -> Player {
+  var player = Player(seed: seed, choice: choice)
+  _ = player.press(" ")
+  for (time, keys) in presses {
+    player.drive_to(time)
+    _ = player.press(keys)
+  }
+
+  player
+}
+
+fn advice_line(edit player: Player) -> Text { copy player.screen().lines()[21].trim() }
+
+fn expect_line(edit player: Player, time: Duration, line: Str) {
+  player.drive_to(time)
+  expect advice_line(edit player) == line
+}
+
+fn expect_score(edit player: Player, score: Int) {
+  expect number_after(player.screen(), "Score") == score
+}
+
+fn expect_final_score(edit player: Player, score: Str) {
+  player.drive_until(9_999)
+  expect player.screen().contains("You scored {score} on road")
+}
+
+// The third skim is scored shortly before 24.4 s.
+fn three_skims() -> Player { play(3, :dawdler, [(17_600ms, "w")]) }
+
+fn four_skims() -> Player {
+  play(10, :steady, [(8s, "s"), (11_600ms, "w"), (15_200ms, "w")])
+}
+
+test "the third skim is cheered for two seconds, in place of the advice" {
+  var player = three_skims()
+  expect_line(edit player, 23s, truck_advice)
+  expect_score(edit player, 300)
+  expect player.game.trip.card.run_length() == 2
+  for time in [24_400ms, 25_800ms] {
+    expect_line(edit player, time, "3 skims in a row!")
+    expect_score(edit player, 400)
+  }
+
+  expect_line(edit player, 26_280ms, truck_advice)
+  expect_final_score(edit player, "555 of 7,600")
+}
+
+test "a cheer starts with the score, is green, and lasts just 50 ticks" {
+  var player = three_skims()
+  player.drive_to(23s)
+  while number_after(player.screen(), "Score") == 300 {
+    expect advice_line(edit player) == truck_advice
+    player.wait(1)
+  }
+
+  written = player.frame().runs()[21].filter(run => not run.text.is_blank())
+  expect written.map(run => run.style.color) == [Color.numbered(114)]
+  for _ in 0..50 {
+    expect advice_line(edit player) == "3 skims in a row!"
+    player.wait(1)
+  }
+
+  expect advice_line(edit player) == truck_advice
+}
+
+test "the next skim replaces a cheer, and a close pass ends it" {
+  var player = four_skims()
+  expect_line(edit player, 20s, "3 skims in a row!")
+  expect_score(edit player, 350)
+  expect_line(edit player, 22s, "4 skims in a row!")
+  expect_score(edit player, 450)
+  expect_line(edit player, 23s, truck_advice)
+  expect_score(edit player, 460)
+  expect player.screen().contains("Last: +10 ")
+  expect_final_score(edit player, "810 of 7,700")
+}
+
+test "a bump ends a cheer only once it's scored" {
+  var player = play(5, :steady, [(22s, "s")])
+  expect_line(edit player, 24_800ms, "3 skims in a row!")
+  expect_score(edit player, 320)
+  expect player.game.trip.card.targets.any(target => target.mark is :passing(rows) and rows < 0)
+  expect_line(edit player, 25_400ms, "")
+  expect player.screen().contains("Last: bump")
+}
+
+test "a run goes on after its cheer has run out" {
+  var player = play(5, :dawdler, [(20_400ms, "w"), (21_200ms, "w"), (22_800ms, "w")])
+  expect_line(edit player, 25s, "3 skims in a row!")
+  expect_line(edit player, 26_240ms, truck_advice)
+  expect_line(edit player, 27s, "4 skims in a row!")
+  expect_score(edit player, 560)
+}
+
+test "in a pause a cheer stays, and its time stands still" {
+  var player = three_skims()
+  player.drive_to(25s)
+  expect player.press("p").contains("PAUSED")
+  player.wait(125)
+  expect advice_line(edit player) == "3 skims in a row!"
+  _ = player.press("p")
+  expect_line(edit player, 25_800ms, "3 skims in a row!")
+  expect_line(edit player, 26_280ms, truck_advice)
+}
+
+test "a stall's advice comes first, and the cheer's time runs on behind it" {
+  var player = three_skims()
+  player.drive_to(24_400ms)
+  _ = player.press("wwwwww")
+  expect_line(edit player, 24_600ms, "STALLED! Flatten your hand with Space.")
+  expect player.press("p").contains("STALLED! Drive on with P")
+  _ = player.press("p")
+  player.drive_to(24_800ms)
+  _ = player.press(" ")
+  expect_line(edit player, 25_200ms, "3 skims in a row!")
+  expect_line(edit player, 26_280ms, truck_advice)
+}
+
+test "a new trip has no run, and no cheer left over" {
+  var player = four_skims()
+  player.drive_until(9_999)
+  _ = player.press("r")
+  expect player.game.trip.card.run_length() == 0
+  while player.game.phase is :driving {
+    if player.game.trip.car.ticks % 25 == 0 {
+      expect not advice_line(edit player).contains("skims")
+    }
+
+    expect player.game.trip.cheer() is none
+    player.game.tick()
+  }
+}
+
+// Painting just this line saves most of the time.
+fn advice_line_of(trip: Trip) -> Text { copy paint_door(trip, :driving, 80, 1).lines()[0].trim() }
+
+fn fly_one_tick(edit trip: Trip) {
+  if pilot.next_move(trip) is some(move) { trip.steer(move) }
+  trip.tick()
+}
+
+test "on every layout, no run of skims costs a sign's advice its second before the speed changes" {
+  set_time_limit(120s)
+  var choice = each(Choice.all), cheered_signs = 0
+  for seed in find_seed_of_each_layout() {
+    var trip = Trip.new(seed, choice)
+    for sign in copy trip.road.signs {
+      while sign.column(trip.car.traveled()) >= 80 { fly_one_tick(edit trip) }
+      speed_before = trip.car.speed
+      var unbroken = 0, longest = 0, is_cheered = false
+      while trip.car.speed == speed_before and sign.column(trip.car.traveled()) > 50 {
+        line = advice_line_of(trip)
+        if line.ends_with("skims in a row!") { is_cheered = true }
+        unbroken = if line.contains(" will do ") or line.starts_with("Home: ") {
+          unbroken + 1
+        } else {
+          0
+        }
+
+        longest = max(longest, unbroken)
+        fly_one_tick(edit trip)
+      }
+
+      expect trip.car.speed == speed_before or longest >= 25
+      if is_cheered { cheered_signs += 1 }
+    }
+  }
+
+  expect cheered_signs >= 48
+}
+
+// What each tick of the pilot's trip had. `earned` is the cheer by the ticket's words alone.
+data Sample { traveled: Int, speed: Int, earned: Int?, shown: Int? }
+
+fn sample_trip(edit trip: Trip) -> List<Sample> {
+  var samples = List<Sample>(), next = 0, run = 0, ticks_left = 0
+  while not trip.is_over() {
+    if trip.card.targets.get(next)?.mark is some(:scored(rows)) {
+      next += 1
+      run = if rows == 0 { run + 1 } else { 0 }
+      ticks_left = if run >= 3 { 50 } else { 0 }
+    }
+
+    earned: Int? = if ticks_left > 0 { run } else { none }
+    samples.push(Sample {
+      traveled: trip.car.traveled(),
+      speed: trip.car.speed,
+      earned,
+      shown: trip.cheer(),
+    })
+
+    ticks_left -= 1
+    fly_one_tick(edit trip)
+  }
+
+  samples
+}
+
+// Returns the ticks that the advice for the sign at `place` has to be given, if the earned cheers
+// would leave it no whole second before the speed changes. Otherwise there are none.
+fn ticks_of_clash(samples: [Sample], place: Int) -> List<Int> {
+  first = samples.find_where(sample => place - sample.traveled < 80) else panic("it's never seen")
+  count = samples[first..].find_where(sample => sample.speed != samples[first].speed) else return []
+  change = first + count
+  if samples[change].traveled > place { return [] }  // That's for a truck, or for the next sign.
+  gaps = samples[first..change].split_where(sample => sample.earned is not none)
+  if gaps.any(gap => gap.size >= 25) { return [] }
+
+  // It's the last second before the change, unless the advice is already up when that begins.
+  var start = change - 25
+  while start > first and samples[start - 1].earned is none { start -= 1 }
+  List.filled_by(25, i => start + i)
+}
+
+test "on every layout, each cheer is the one that was earned, and gives way only in a clash" {
+  set_time_limit(120s)
+  var choice = each(Choice.all), clashes = 0
+  for seed in find_seed_of_each_layout() {
+    var trip = Trip.new(seed, choice)
+    samples = sample_trip(edit trip)
+    clashing = Set.of(trip.road.signs.flat_map(sign => ticks_of_clash(samples, sign.place)))
+    for tick, sample in samples {
+      expect sample.shown == if clashing.has(tick) { none } else { sample.earned }
+    }
+
+    if not clashing.is_empty() { clashes += 1 }
+  }
+
+  expect clashes > 0
+}
