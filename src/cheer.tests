@@ -4,7 +4,7 @@ import ./dashboard { paint_door }
 import ./driver { Choice }
 import ./layouts { find_seed_of_each_layout }
 import ./pilot
-import ./player { Player, number_after }
+import ./player { Player, name_at_wheel, number_after }
 import ./trip { Trip }
 
 const truck_advice = "Truck! In its wake, a blast (≈) throws you up and a lull (·) drops you."
@@ -142,6 +142,41 @@ test "a new trip has no run, and no cheer left over" {
     expect player.game.trip.cheer() is none
     player.game.tick()
   }
+}
+
+test "a cheer covers a sign's advice until the last second before the speed changes" {
+  var player = play(25, :leadfoot, [])
+  expect_line(edit player, 71_840ms, "3 skims in a row!")
+  advice = "Village: Leadfoot will do 65 km/h, where 12° gives 112% lift. Climb early."
+  speed = number_after(player.screen(), "Car")
+  for _ in 0..25 {
+    player.wait(1)
+    expect advice_line(edit player) == advice and number_after(player.screen(), "Car") == speed
+  }
+
+  player.wait(1)
+  expect number_after(player.screen(), "Car") != speed
+}
+
+fn let_pilot_fly_one_tick(edit player: Player) {
+  if pilot.next_move(player.game.trip) is some(move) { player.game.steer(move) }
+  player.game.tick()
+}
+
+test "a run and its cheer go on through a change of driver" {
+  var player = play(1, :relay, [])
+  while player.game.trip.car.driver is :dawdler { let_pilot_fly_one_tick(edit player) }
+  expect name_at_wheel(player.screen()) == "Steady"
+  expect advice_line(edit player) == "17 skims in a row!"
+}
+
+test "there's no cheer at home, even if one had time left" {
+  var player = play(21, :leadfoot, [])
+  while player.game.trip.car.speed > 1 { let_pilot_fly_one_tick(edit player) }
+  expect advice_line(edit player) == "6 skims in a row!"
+  player.wait(1)
+  expect player.game.phase is :arrived
+  expect advice_line(edit player) == "Home: the air is about to run out."
 }
 
 // Painting just this line saves most of the time.

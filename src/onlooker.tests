@@ -110,9 +110,21 @@ fn expect_last_result(screen: Str, passed: [Int]) {
   expect shown == passed.last().map(rows => label_for(rows).trim().replace("!", ""))
 }
 
+// A cheer is up for 50 ticks from the third skim of a run on, though a sign's advice may cover it.
+fn expect_true_cheer(screen: Str, passed: [Int], ticks_since_last: Int) {
+  run = passed.size - 1 - (passed.find_last_where(rows => rows != 0) else -1)
+  line = screen.lines()[21].trim()
+  if run >= 3 and ticks_since_last < 50 {
+    expect line == "{run} skims in a row!" or line.contains(" will do ") or line.starts_with("Home")
+  } else {
+    expect not line.contains("in a row")
+  }
+}
+
 // Flies a whole trip by the keys and the timer. Returns the fewest rows clear above each object.
 fn watch_trip(edit player: Player, misjudged_rows: [Int]) -> List<Int> {
   var onlooker = Onlooker {}, passed = List<Int>(), score = 0, was_traveled = 0
+  var ticks_since_last = 0
   _ = player.press(" ")
   while player.game.phase is :driving {
     misjudged = misjudged_rows[player.game.trip.car.ticks / 150 % misjudged_rows.size]
@@ -134,12 +146,15 @@ fn watch_trip(edit player: Player, misjudged_rows: [Int]) -> List<Int> {
     screen = frame.text()
     if traveled > was_traveled and onlooker.just_passed(traveled) is some(rows) {
       passed.push(rows)
+      ticks_since_last = 0
       score += [100, 50, 25, 10].get(rows) else 0
       expect screen.lines().any(line => first_columns(line, wrist + 1).contains(label_for(rows)))
     }
 
     expect number_after(screen, "Score") == score
     expect_last_result(screen, passed)
+    expect_true_cheer(screen, passed, ticks_since_last)
+    ticks_since_last += 1
     was_traveled = traveled
   }
 
@@ -161,6 +176,7 @@ test "the score and the results are what an onlooker would count, all the way ho
 
   // The pilot's mistakes have to bring about every kind of outcome.
   expect [-1, 0, 1, 2, 3, 4].all(rows => passed.has(rows))
+  expect passed.split_where(rows => rows != 0).any(run => run.size >= 3)
 
   results = player.screen()
   expect_last_result(results, passed)
