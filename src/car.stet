@@ -147,8 +147,14 @@ pub fn Car.drive(edit self, road: Road) {
 // Whether the speed will change within this many ticks, and for a sign. Nothing that the player
 // does affects the car, so that can be known ahead.
 pub fn Car.will_heed_sign_within(self, ticks: Int, road: Road) -> Bool {
+  claim if result {
+    road.signs.any(sign => 0 <= sign.column(@traveled()) <= 54 + ticks)
+  }
+
   var later = self
-  for _ in 0..ticks {
+  for tick in 0..ticks {
+    invariant 0 <= later.traveled() - @traveled() <= tick
+
     later.drive(road)
     if later.speed != @speed { return sign_to_obey(road, later.traveled()) is not none }
   }

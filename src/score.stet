@@ -149,10 +149,24 @@ pub fn Scorecard.last_result(self) -> Int? {
   none
 }
 
+// The last `length` objects to be scored were all skimmed, and any that came just before them
+// wasn't.
+spec fn is_run_length(targets: [Target], length: Int) -> Bool {
+  scored = targets.filter(target => target.mark is :scored(_))
+  start = scored.size - length
+  0 <= start <= scored.size
+    and (every i in start..scored.size { scored[i].mark == :scored(0) })
+    and (start == 0 or scored[start - 1].mark != :scored(0))
+}
+
 // Returns how many objects in a row have been skimmed, up to the one that was scored last.
 pub fn Scorecard.run_length(self) -> Size {
+  claim is_run_length(@targets, result)
+
   var length = 0
-  for target in @targets {
+  for at, target in @targets {
+    invariant is_run_length(@targets[..at], length)
+
     if target.mark is :scored(fewest) {
       length = if fewest == 0 { length + 1 } else { 0 }
     }

@@ -32,7 +32,7 @@ pub type Trip {
 
 pub fn Trip.new(seed: Int, choice: Choice) -> Trip {
   claim result.card.total() == 0 and result.car.ticks == 0
-  claim result.card.last_result() is none
+  claim result.card.last_result() is none and result.card.run_length() == 0
 
   // The first driver is at their speed for the open road, and the hand is level for that speed.
   claim result.car.choice == choice and result.car.driver == choice.first_driver
@@ -80,6 +80,15 @@ fn Trip.next_advice_ticks_owed(self) -> Int {
 
 // Returns the length of the run, while its last skim is being cheered.
 pub fn Trip.cheer(self) -> Int? {
+  spec is_earned =
+    @card.run_length() >= 3 and @car.ticks - @last_scored_tick < 50 and @car.speed > 0
+  claim if result is some(skims) { is_earned and skims == @card.run_length() }
+
+  // Only a sign that's in the window can cost the player a cheer.
+  claim if is_earned and result is none {
+    @road.signs.any(sign => 0 <= sign.column(@car.traveled()) < 80)
+  }
+
   if @is_over() or @car.ticks - @last_scored_tick >= cheer_ticks { return none }
   length = @card.run_length()
   if length < shortest_cheered_run or @is_advice_due() { none } else { length }
@@ -90,6 +99,8 @@ pub fn Trip.cheer(self) -> Int? {
 pub spec fn is_one_move_later(before: Trip, after: Trip, move: Move) -> Bool {
   after.road == before.road
     and after.car == before.car
+    and after.last_scored_tick == before.last_scored_tick
+    and after.advice_ticks_owed == before.advice_ticks_owed
     and is_steered(before.hand, after.hand, move)
     and has_seen_hand(before.card.targets, after.card.targets, after.hand, after.car.traveled())
 }
@@ -100,13 +111,14 @@ pub fn Trip.steer(edit self, move: Move) {
   // No key wins or loses points on the spot.
   claim @card.total() == (old @card).total()
   claim @card.last_result() == (old @card).last_result()
+  claim @card.run_length() == (old @card).run_length()
 
   @hand.steer(move)
   @card.observe(@hand, @car.traveled())
 }
 
 // The car has driven once, the hand has flown once on the airspeed that the gauge now shows, and
-// every object has seen where that left it. Nothing else has changed.
+// every object has seen where that left it. The road hasn't changed.
 pub spec fn is_one_tick_later(before: Trip, after: Trip) -> Bool {
   after.road == before.road
     and has_driven_one_tick(before.car, after.car, after.road)
@@ -117,6 +129,15 @@ pub spec fn is_one_tick_later(before: Trip, after: Trip) -> Bool {
 pub fn Trip.tick(edit self) {
   claim is_one_tick_later(old self, self)
   claim is_last_result_kept(old @card, @card)
+
+  // A cheer's time starts again in just the ticks that score an object.
+  claim @last_scored_tick
+    == if @card.passed_count() == (old @card).passed_count() {
+      old @last_scored_tick
+    } else {
+      @car.ticks
+    }
+
   claim if @car.speed != old @car.speed { has_cause_in_view(@road, @car.traveled()) }
 
   @advice_ticks_owed = @next_advice_ticks_owed()
