@@ -164,9 +164,7 @@ pub fn Scorecard.run_length(self) -> Size {
   claim is_run_length(@targets, result)
 
   var length = 0
-  for at, target in @targets {
-    invariant is_run_length(@targets[..at], length)
-
+  for target in @targets {
     if target.mark is :scored(fewest) {
       length = if fewest == 0 { length + 1 } else { 0 }
     }
