@@ -38,6 +38,10 @@ Each object scores once, when you've passed it, by the fewest rows that you left
 The top line keeps the last object's result, such as "Last: +50", "Last: far" or "Last: bump", until
 the next is scored. A new trip starts with none.
 
+Skim three objects in a row, with no row clear, and the line under the window cheers for two
+seconds: "3 skims in a row!", then 4, and so on until any other result. A run earns no points. A
+stall's advice comes before a cheer, and a sign's still gets its second before the speed changes.
+
 A terminal that's too small or frozen pauses the trip. It counts as frozen once it stops taking
 output, so the car drives on until the buffers fill. That takes about a second locally, and may take
 longer over a network.
@@ -73,6 +77,10 @@ painted, or of which key does what.
 - **The last result** is the rows left clear above the object that was scored last. It changes only
   in a tick that scores an object, and a new trip has none. Its words on the top line are only
   tested.
+- **A cheer's number** is how many objects in a row were skimmed, up to the one that was scored
+  last. A new trip has no run. There's a cheer only while that number is 3 or more, for 50 ticks
+  from when an object was scored, and never at home. Within that time, it's held back only while a
+  sign is in the window. Just when a sign does that, and the cheer's words, are only tested.
 - **A running trip** goes on by exactly one tick when the timer beats. It stands still on the title,
   in a pause and at home. It ends exactly when the car stops, and only then can a best score
   change. That the timer does beat is only tested.
@@ -85,12 +93,16 @@ painted, or of which key does what.
 
 ## What's only tested
 - An onlooker who reads the screen after every tick and key of five whole trips gets the game's
-  score, the last result, the label on each object and the counts in the results.
+  score, the last result, each cheer's number, the label on each object and the counts in the
+  results.
 - Signs and trucks are painted where the driver sees them whenever the speed changes, and with
   Steady for a second before. Each sign shows its limit, which is the speed that Steady then does.
 - On all 48 layouts of signs and trucks, and with all four choices, each sign's advice is up for a
-  second before the speed changes. Its driver, speed and lift are on the top line and the gauges
-  before the sign starts to leave the window. Its tilt holds you level better than any other.
+  second before the speed changes, even through a simple pilot's runs of skims. Its driver, speed
+  and lift are on the top line and the gauges before the sign starts to leave the window. Its tilt
+  holds you level better than any other.
+- On those trips of the pilot's, a cheer gives way to a sign's advice only where that would
+  otherwise get no unbroken second. A cheer is green, and a stall's advice comes before it.
 - ≈ is over a blast and · over a lull, and the gauges show the air and the lift that the hand gets.
 - On every layout, each driver is fast enough in the wakes to keep the airspeed in range, and gets
   home past the last object. That there are no other layouts, and that a road is the same whoever
@@ -98,7 +110,7 @@ painted, or of which key does what.
 - Pressing the keys that a stall's advice names ends the stall. While driving and at home, each key
   on the bottom line does what it says.
 - With Steady, three trips with fixed keys give the flight and the score that were recorded before
-  there were other drivers.
+  there were other drivers. A trip with each other choice gives those from before there were cheers.
 - With Steady, a simple pilot scores well on generated roads, and holding one tilt doesn't.
 - The keys, the order of the choices, the ranks, the cards, `--seed`, `--driver`, 25 ticks a second,
   pausing when the real terminal shrinks or stops taking output, and putting the terminal back.
