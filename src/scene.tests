@@ -90,23 +90,28 @@ fn blank_rows_between(flier: Hand, object: Object, traveled: Int) -> Int? {
   counts.min()
 }
 
+// Keeps the fewest blank rows that have been seen above each object, by its number.
+fn count_blank_rows(edit fewest: Map<Int, Int>, trip: Trip) {
+  for i, target in trip.card.targets {
+    if not (0 < target.object.place - trip.car.traveled() + 10 < 40) { continue }
+    rows = blank_rows_between(trip.hand, target.object, trip.car.traveled()) else continue
+    fewest[i] = min(rows, fewest.get(i) else rows)
+  }
+}
+
 // A wobbly flight, whose tilt is taken from `wobble` to stay near the middle of the sky.
-test "the score is what a player would count on the screen" (seed: Int, wobble: [u8; 16]) {
-  set_time_limit(120s)
+fn expect_score_as_counted(seed: Int, wobble: [u8; 16]) {
   var trip = Trip.new(seed, :steady), fewest = Map<Int, Int>()
   while trip.car.traveled() < 400 {
     swing = Int(wobble[trip.car.ticks / 20 % 16]) % 4
     tilt = if trip.hand.underside(0) < 10 { 2 + swing } else { 2 - swing }
     while trip.hand.tilt != tilt {
       trip.steer(if trip.hand.tilt < tilt { :tilt_up } else { :tilt_down })
+      count_blank_rows(edit fewest, trip)
     }
 
     trip.tick()
-    for i, target in trip.card.targets {
-      if not (0 < target.object.place - trip.car.traveled() + 10 < 40) { continue }
-      rows = blank_rows_between(trip.hand, target.object, trip.car.traveled()) else continue
-      fewest[i] = min(rows, fewest.get(i) else rows)
-    }
+    count_blank_rows(edit fewest, trip)
   }
 
   var total = 0, passed = 0
@@ -119,6 +124,15 @@ test "the score is what a player would count on the screen" (seed: Int, wobble: 
   }
 
   expect trip.card.total() == total and passed > 10
+}
+
+test "the score is what a player would count on the screen" (seed: Int, wobble: [u8; 16]) {
+  set_time_limit(120s)
+  expect_score_as_counted(seed, wobble)
+}
+
+test "the closest pass counts even if only a key shows it" {
+  expect_score_as_counted(54, [0, 0, 0, 1, 0, 0, 0, 0, 0, 234, 0, 0, 0, 0, 0, 0])
 }
 
 test "the hand stays in the window at the top and the bottom of its range" {
