@@ -48,45 +48,46 @@ longer over a network.
 
 ## What's proved
 The proofs are about the game's state, in calls that don't panic. Nothing is proved of what's
-painted, or of which key does what.
+painted, or of which key does what. A tick is one step of the game, and there are 25 in a second.
 - **Lift** is tilt times airspeed squared, or nothing in a stall. The airspeed is the car's speed,
-  plus the gust in the wrist's column if that's in a wake.
-- **Each tick** moves the hand by an amount that follows from its last climb and that lift alone.
-  More lift never leaves it lower after that tick. Steering only turns the wrist.
+  plus the gust at your wrist if that's in a wake.
+- **The hand moves** in each tick by an amount that depends only on that lift and on how fast it was
+  already rising or falling. More lift never leaves it lower after that tick. Steering only turns
+  the wrist.
 - **The hand stalls** exactly when it's tilted past 27°, and recovers exactly when it's brought to
   flat or below. Once a stalled hand has stopped rising, it falls until it reaches the horizon.
 - **The wrist** stays between the horizon and the top of its range, 12 rows up.
-- **The driver** changes speed only while a sign or a truck is placed within the window's first 80
-  columns. The change is toward the driver's own speed for a sign that's in the first 55 columns.
-  With no such sign, a truck calls for their speed behind it, then for overtaking, and then for the
-  last sign. It's 1 km/h in every other tick, or in every tick for Leadfoot and at a sign where a
-  driver takes over. The speeds are those in NOTES.md, and at a sign Steady's is the limit.
-- **The wheel** changes hands only in Relay, and only at a sign. There, a sign is obeyed by Dawdler
-  if no village's sign comes before it, by Steady if one does, and by Leadfoot after that.
-- **A trip starts** at its first driver's speed for the open road, and no tilt up to 27° has a lift
-  that's nearer to 100% than the hand's.
-- **The choice** for the next trip moves on only on the title and at home, and a new trip uses it.
-  The title holds the very trip that will start, and one that has set off keeps its choice.
+- **The driver** changes speed only while a sign or a truck is within the window's first 80 columns.
+  Once a sign is in the first 55, they head for their own speed for it. With no such sign, they slow
+  behind a truck, overtake it, and go back to their speed for the last sign.
+- **The speeds** are those in NOTES.md, and at a sign Steady's is the limit. Speed changes by 1 km/h
+  in every other tick, or in every tick for Leadfoot and at a sign where a driver takes over.
+- **The wheel** changes hands only in Relay, and only at a sign. Dawdler obeys the signs up to and
+  including the first village's, Steady those up to the second village's, and Leadfoot the rest.
+- **A trip starts** at its first driver's speed for the open road, with the tilt, up to 27°, whose
+  lift is nearest to 100%.
+- **Your choice of driver** changes only on the title and at home, and the next trip uses it. The
+  trip behind the title is the one that will start, and one that has set off keeps its choice.
 - **The best scores** start at 0. A trip that ends raises the best for its own choice to its score,
   if that's higher, and leaves the other three alone.
-- **Each object** keeps the smallest gap under any part of the hand, after any tick or key.
-  It's scored exactly when the wrist has passed all of it, and that never changes again.
+- **Each object** goes by the smallest gap that any part of the hand left above it, after any tick
+  or key. It's scored exactly when the wrist has passed all of it, and its result never changes.
   That a gap is the rows that you'd count on the screen is only tested.
 - **The score** starts at 0, and is the sum of the scored objects' points in the table above. Each
   pays once, the score never falls during a trip, and closer is never worth less, short of a touch.
 - **The last result** is the rows left clear above the object that was scored last. It changes only
-  in a tick that scores an object, and a new trip has none. Its words on the top line are only
-  tested.
+  in a tick that scores an object, and a new trip has none.
 - **A cheer's number** is how many objects in a row were skimmed, up to the one that was scored
-  last. A new trip has no run. There's a cheer only while that number is 3 or more, for 50 ticks
-  from when an object was scored, and never at home. Within that time, it's held back only while a
-  sign is in the window. Just when a sign does that, and the cheer's words, are only tested.
-- **A running trip** goes on by exactly one tick when the timer beats. It stands still on the title,
-  in a pause and at home. It ends exactly when the car stops, and only then can a best score
-  change. That the timer does beat is only tested.
+  last. A new trip has no run. There's no cheer for a run of fewer than three, and none at home.
+- **A cheer lasts** two seconds of driving, though a stall's advice can cover it. Apart from that,
+  it gives way only while a sign is in the window. That the two seconds start when the skim is
+  scored, and just when a sign's advice takes the cheer's place, are only tested.
+- **A running trip** goes on by exactly one tick each time the timer fires. It stands still on the
+  title, in a pause and at home. It ends exactly when the car stops, and only then can a best score
+  change. That the timer fires 25 times a second is only tested.
 - **At Ctrl-Z, and while the terminal is frozen or under 80 by 24,** a running trip pauses at once,
-  and nothing else in the game changes, whatever is pressed. Nothing else but the player's key
-  pauses it. Noticing each of the three is only tested.
+  and no key changes the game, though you can still quit. Only these and your own key pause a trip.
+  Noticing each of the three is only tested.
 
 ## What's checked at run time
 - The airspeed is from 0 to 200 km/h, and no number overflows.
