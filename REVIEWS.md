@@ -36,3 +36,40 @@ None of these breaks a rule as NOTES.md words it.
   `Scorecard.passed_count` changed in a scratch copy to count objects as the hand reaches them, all
   127 claims were still proved, and a test failed.
 - README.md said that only a sign holds a cheer back, but on the screen a stall does too.
+
+## 2027-01-09, second review, of 7e801ba
+**One bug found.**
+
+### The bug: a slow terminal that never stops taking output pauses the trip
+- **Input.** Run `tmp/main --seed 5` on a pseudo-terminal of 200 by 50, and read the title in full.
+  Press Space and no other key. From then on, read 640 bytes from the terminal every 10 ms. That's
+  a steady link of 64 KB a second, or about 512 kbit/s.
+- **The right answer.** The trip doesn't pause. NOTES.md says that a terminal is frozen "once it
+  has taken no output for 0.4 s", and README.md says "once it stops taking output". Nothing else
+  that pauses a trip has happened.
+- **What it did.** It showed PAUSED in 5 of 7 runs, after 4 to 19 s. The other two were stopped at
+  25 and 30 s. Three of the five ran under strace. In those, the terminal never went more than
+  0.07 s without reading, and the program never more than 0.31 s without a write being accepted.
+  Driving on with P each time, one trip paused itself 35 times in eight minutes, and still wasn't
+  home. On a fast terminal that trip takes 165 s.
+
+### For the owner to decide
+1. **A slower link can't be played on even at 80 by 24.** The game sends about 95 KB a second at
+   that size early on road 5, and 230 KB at 200 by 50. At 80 by 24 and a steady 32 KB a second, a
+   trip paused itself 244 times in eight minutes. That isn't counted as the bug above, since there
+   the system did hold up a write for 0.45 s, though the terminal was reading all the while.
+2. **Short of pausing, a slow link slows the game down.** At 80 by 24, the same trip took 175 s at
+   125 KB a second, and 223 s at 64 KB, for the same score. README.md names no speed that's needed.
+3. **In a wide terminal a truck hides its own TRUCKS sign for a while.** On road 5 at 200 columns,
+   none of the sign shows when it's at column 150. It's clear well before the driver reacts.
+
+### What else was tried, with nothing wrong
+- The ticket's seven cases in the built program, in real time, with cases 1, 2 and 7 to home.
+- Six whole trips of random keys, with stalls, pauses and both ends of the tilt, against the
+  onlooker's count of the score. They took in each choice of driver, and the highest seed.
+- `NO_COLOR`, `LANG=C`, `TERM` as dumb, vt100, linux or unset, a wrong `COLUMNS`, and sizes of 0 by
+  0, 79 by 24, 80 by 23 and 81 by 25.
+- Both encodings of the up arrow, an arrow split over 10 ms, kitty's keys with Caps Lock or Num
+  Lock, focus reports, function keys, Ctrl-S, Ctrl-D and Ctrl-L.
+- SIGINT and SIGQUIT, input or output redirected, standard error closed, and starting with `&`
+  followed by `fg`.
