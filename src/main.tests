@@ -5,11 +5,13 @@ import system { FakeEnv, FakeLog, FakeStdin, FakeStdout }
 import tasks
 import unix { FakeTerminal }
 import extra/tui
-import ./app { Phase }
+import ./app { App, Phase }
 import ./driver { Choice }
+import ./link { Link, fast, read_for, slow }
 import ./player { Key, Player }
 
 with Env = FakeEnv.new(),
+  Link = link.Buffer.new(),
   Log = FakeLog.new(),
   Signals = FakeSignals.new(),
   Stdin = FakeStdin { input: [], stays_open: true },
@@ -264,4 +266,109 @@ test "however the player loses sight of a trip, and however briefly, it waits ju
   expect run_on_screen(edit game) is :quit
   player.wait(from.ms() / 40)
   expect game.phase is :paused and game.trip == player.game.trip
+}
+
+// Reads road 5's title in full, sets off, runs `script` at the far end of the link, and quits.
+fn play_on_link(size: (Int, Int), script: concurrent fn()) -> App {
+  run_as_written()
+  sim.set_max_delay(0ms)  // Otherwise the link wouldn't be steady.
+  (Terminal.columns, Terminal.rows) = size
+  Env.vars["TERM"] = "xterm-256color"  // Colors are most of a picture's bytes.
+  var game = App.new(5, :steady)
+  with Stdin, Stdout = link.NearEnd {} {
+    ending = tasks.cancel_when(
+      () => run_on_screen(edit game),
+      () => {
+        read_for(1s, fast)
+        Link.press(" ")
+        script()
+        Link.press("q")
+        read_for(1s, fast)
+      },
+    )
+
+    expect ending is :quit
+  }
+
+  game
+}
+
+// What the player at the far end of the link sees now.
+fn far_screen() -> Text {
+  var pane = tui.Pane.new(Terminal.columns, Terminal.rows, 0)
+  _ = pane.push(Link.output().bytes)
+  pane.frame(0).text()
+}
+
+// Nothing moves in a pause, so its card is sent just once.
+fn pause_count() -> Int { Link.output().count("PAUSED") }
+
+const picture_start = "\x1b[?2026h"
+const picture_end = "\x1b[?2026l"
+
+test "at 400 by 110, 64 KB a second doesn't pause the trip in two minutes, and it gets on" {
+  set_time_limit(120s)
+  game = play_on_link((400, 110), () => read_for(2m, slow))
+  expect pause_count() == 0 and game.phase is :driving and game.trip.card.total() >= 10
+}
+
+test "at 400 by 110 and 64 KB a second, the keys work as usual" {
+  _ = play_on_link((400, 110), () => {
+    read_for(5s, slow)
+    Link.press("w")
+    read_for(2s, slow)
+    expect far_screen().contains("Tilt 9°") and pause_count() == 0
+
+    Link.press("p")
+    read_for(2s, slow)
+    expect far_screen().contains("PAUSED")
+
+    Link.press("p")
+    read_for(20s, slow)
+    expect not far_screen().contains("PAUSED") and pause_count() == 1
+  })
+}
+
+test "a slow link that stops partway through a picture pauses the trip, and takes no key" {
+  _ = play_on_link((400, 110), () => {
+    read_for(3s, slow)
+    expect pause_count() == 0
+    expect Link.output().count(picture_start) > Link.output().count(picture_end)
+
+    _ = tasks.sleep(5s)
+    Link.press("w")
+    _ = tasks.sleep(5s)
+    read_for(3s, slow)
+    screen = far_screen()
+    expect screen.contains("PAUSED") and screen.contains("Tilt 6°") and screen.contains("Score 0 ")
+  })
+}
+
+test "at 200 by 50, a slow link that stops for three seconds pauses the trip once, until P" {
+  _ = play_on_link((200, 50), () => {
+    read_for(3s, slow)
+    _ = tasks.sleep(3s)
+    read_for(10s, slow)
+    expect far_screen().contains("PAUSED") and pause_count() == 1
+
+    Link.press("p")
+    read_for(1m, slow)
+    expect not far_screen().contains("PAUSED") and pause_count() == 1
+  })
+}
+
+test "at 80 by 24 and 64 KB a second, a whole trip has no pause and ends on the usual score" {
+  set_time_limit(120s)
+  _ = play_on_link((80, 24), () => read_for(4m, slow))
+  expect pause_count() == 0 and Link.output().contains("You scored 405 of 7,700")
+}
+
+test "at 80 by 24 on a fast link, a whole trip takes 165 seconds" {
+  set_time_limit(120s)
+  _ = play_on_link((80, 24), () => {
+    read_for(164500ms, fast)
+    expect not Link.output().contains("You scored")
+    read_for(1s, fast)
+    expect Link.output().contains("You scored 405 of 7,700")
+  })
 }

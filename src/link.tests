@@ -1,0 +1,97 @@
+// A terminal on a link of any speed, for the tests. It has a buffer, as a real one does, and takes
+// output from that only while a test is in `read_for`. So a test that just waits has stopped it.
+import tasks
+
+// The link is read every 10 ms, so 640 bytes each time is 64 KB a second.
+const read_interval = 10ms
+pub const slow = 640
+pub const fast = 1_000_000
+
+// This is about what a pseudo-terminal holds on Linux.
+const capacity = 15_360
+
+// How soon a read or a write that's waiting sees that it can go on.
+const poll_interval = 5ms
+
+pub type Buffer { unread: List<u8> = [], delivered: List<u8> = [], keys: List<u8> = [] }
+
+pub fn Buffer.new() -> Buffer { Buffer {} }
+
+fn Buffer.add(edit self, data: [u8]) { @unread.extend(data) }
+fn Buffer.room(self) -> Size { max(capacity - @unread.size, 0) }
+fn Buffer.output(self) -> Text { @delivered.utf8_lossy() }
+
+fn Buffer.deliver(edit self, max_bytes: Size) {
+  count = min(max_bytes, @unread.size)
+  @delivered.extend(@unread[..count])
+  @unread.remove_range(0, count)
+}
+
+fn Buffer.press(edit self, keys: Str) { @keys.extend(keys) }
+
+fn Buffer.take_keys(edit self, max_bytes: Int) -> List<u8> {
+  rest = @keys.split_off(min(max_bytes, @keys.size))
+  replace(edit @keys, rest)
+}
+
+// `output` is all that has reached the player.
+pub shared port Link = Buffer { add, room, output, deliver, press, take_keys }
+
+pub fn read_for(time: Duration, bytes_per_read: Size) {
+  start = Clock.monotonic()
+  for count in 1..=time.ms() / read_interval.ms() {
+    Link.deliver(bytes_per_read)
+    _ = tasks.sleep(start + read_interval * count - Clock.monotonic())
+  }
+}
+
+// The program's end of the link.
+pub data NearEnd {}
+
+pub NearEnd is Stdin {
+  forward read_into, open_file, stat_file
+
+  fn read(self, max_bytes: Int) -> Stdin.read {
+    loop {
+      keys = Link.take_keys(max_bytes)
+      if not keys.is_empty() { return :ok(keys) }
+      match tasks.sleep(poll_interval) {
+        :woke => {}
+        :timed_out => return :timed_out
+        :canceled | :malformed => return :canceled
+      }
+    }
+  }
+}
+
+pub NearEnd is Stdout {
+  fn write(self, data: [u8]) { Link.add(data) }
+  fn flush(self) -> Stdout.flush { :done }
+
+  fn write_unbuffered(self, data: [u8], more_ms: Int) -> Stdout.write_unbuffered {
+    var sent = 0
+    ended = send(data, edit sent)
+    if sent == 0 and ended is :timed_out { return :timed_out }
+    if sent == 0 and ended is :canceled { return :canceled }
+    if sent < data.size and more_ms > 0 {
+      _ = tasks.uncanceled(Duration.from_ms(more_ms), () => send(data, edit sent))
+    }
+
+    if sent == data.size { :done } else { :torn(sent) }
+  }
+}
+
+// As on Linux, a write takes whatever room there is, but one that has to wait isn't woken until the
+// buffer is empty.
+fn send(data: [u8], edit sent: Int) -> tasks.WaitEnd {
+  loop {
+    count = min(Link.room(), data.size - sent)
+    Link.add(data[sent..sent + count])
+    sent += count
+    if sent == data.size { return :woke }
+    while Link.room() < capacity {
+      ended = tasks.sleep(poll_interval)
+      if ended is not :woke { return ended }
+    }
+  }
+}
