@@ -20,6 +20,7 @@ pub fn Buffer.new() -> Buffer { Buffer {} }
 fn Buffer.add(edit self, data: [u8]) { @unread.extend(data) }
 fn Buffer.room(self) -> Size { max(capacity - @unread.size, 0) }
 fn Buffer.output(self) -> Text { @delivered.utf8_lossy() }
+fn Buffer.written(self) -> Text { concat([@delivered, @unread]).utf8_lossy() }
 
 fn Buffer.deliver(edit self, max_bytes: Size) {
   count = min(max_bytes, @unread.size)
@@ -34,8 +35,8 @@ fn Buffer.take_keys(edit self, max_bytes: Int) -> List<u8> {
   replace(edit @keys, rest)
 }
 
-// `output` is all that has reached the player.
-pub shared port Link = Buffer { add, room, output, deliver, press, take_keys }
+// `output` is all that has reached the player, and `written` has what's in the buffer too.
+pub shared port Link = Buffer { add, room, output, written, deliver, press, take_keys }
 
 pub fn read_for(time: Duration, bytes_per_read: Size) {
   start = Clock.monotonic()

@@ -372,3 +372,63 @@ test "at 80 by 24 on a fast link, a whole trip takes 165 seconds" {
     expect Link.output().contains("You scored 405 of 7,700")
   })
 }
+
+// A picture's size goes by the terminal's width. At 64 KB a second, it takes from 0.02 s to a
+// second.
+fn any_size() -> (Int, Int) { (each(80, 300, 500, 1_000), 24) }
+
+// None of these leaves the terminal for 0.4 s without taking output.
+type Spell = steady | hiccup | tilt
+type Spells = List<Spell> where it.size <= 4
+type BytesPerRead = Int where slow <= it <= 2 * slow
+
+test "a link that keeps going never pauses the trip, loses a key or skips a tick's picture" (
+  bytes_per_read: BytesPerRead,
+  spells: Spells,
+) {
+  game = play_on_link(any_size(), () => {
+    for spell in spells {
+      if spell is :hiccup { _ = tasks.sleep(300ms) }
+      if spell is :tilt { Link.press("w") }
+      read_for(250ms, bytes_per_read)
+    }
+
+    read_for(4s, bytes_per_read)
+    expect far_screen().contains("Tilt {6 + 3 * spells.count(spell => spell is :tilt)}°")
+  })
+
+  // The title and setting off have a picture each too.
+  expect pause_count() == 0 and game.phase is :driving
+  expect 3 <= game.trip.car.ticks <= Link.output().count(picture_start) - 2
+}
+
+type Hundredths = Int where 1 <= it <= 150
+
+test "however slow a link was, once it stops the trip waits where it was, whatever is pressed" (
+  hundredths: Hundredths,
+  key: Key,
+) {
+  game = play_on_link(any_size(), () => {
+    read_for(10ms * hundredths, slow)
+    _ = tasks.sleep(1s)
+    Link.press(key.bytes)
+    _ = tasks.sleep(1s)
+    pictures_begun = Link.written().count(picture_start)
+
+    // A hung connection holds keys up too, until just after it's back.
+    read_for(200ms, slow)
+    Link.press("p")
+    read_for(4s, slow)
+    expect far_screen().contains("PAUSED") and pause_count() == 1
+
+    // At most one more picture was waiting, and then comes the pause's.
+    expect Link.output().count(picture_start) <= pictures_begun + 2
+  })
+
+  // Each tick has a picture, as do the title, setting off and the pause.
+  expect game.phase is :paused and game.trip.car.ticks <= Link.output().count(picture_start) - 3
+  var player = Player(seed: 5)
+  _ = player.press(" ")
+  player.drive_to(40ms * game.trip.car.ticks)
+  expect game.trip == player.game.trip
+}
