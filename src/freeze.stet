@@ -1,59 +1,78 @@
-// Notices when the terminal has stopped taking what's drawn, as it does on a hung connection.
-// term_ui goes on running the timers then, and doesn't tell the view.
-import colors
-import screen_io { ScreenIo }
+// Notices when the terminal is still taking a picture, and when it has stopped taking any output, as
+// it does on a hung connection. After 500 ms of either, term_ui goes on running the timers, and
+// doesn't tell the view.
+import tasks
 
-// term_ui holds its timers for 500 ms while a frame is stuck, so this is up before the next tick.
+// How long the terminal may take nothing at all. A whole picture may take any time.
 const patience = 400ms
+
+// The system may not wake a waiting write until its whole buffer has drained, which takes a slow
+// link most of our patience. Trying again finds room as soon as there is any.
+const retry_time = 20ms
 
 // Keys that were pressed during a freeze arrive just after it, and so that time is part of it.
 // Otherwise a P that was meant to pause the trip would set it going again.
 const thaw_time = 300ms
 
+pub type Flow =
+  | caught_up
+  | busy    // with a picture
+  | frozen
+
 pub type Outbox {
-  sent_at: MonotonicTime? = none,  // of the frame that the terminal hasn't yet taken
+  sending: Flow = :caught_up,
   thawed_at: MonotonicTime? = none,
 }
 
 pub fn Outbox.new() -> Outbox { Outbox {} }
 
-fn Outbox.note_sent(edit self, now: MonotonicTime) { @sent_at = now }
+// term_ui reads no keys while it sends a picture, so one that begins in a thaw prolongs the freeze.
+fn Outbox.note_sent(edit self, now: MonotonicTime) {
+  @sending = if @flow(now) is :frozen { :frozen } else { :busy }
+}
+
+fn Outbox.note_stuck(edit self) { @sending = :frozen }
 
 fn Outbox.note_taken(edit self, now: MonotonicTime) {
-  if @is_stuck(now) { @thawed_at = now }
-  @sent_at = none
+  if @sending is :frozen { @thawed_at = now }
+  @sending = :caught_up
 }
 
-fn Outbox.is_stuck(self, now: MonotonicTime) -> Bool {
-  @sent_at is some(sent_at) and now - sent_at >= patience
+fn Outbox.flow(self, now: MonotonicTime) -> Flow {
+  if @thawed_at is some(thawed_at) and now - thawed_at < thaw_time { :frozen } else { @sending }
 }
 
-fn Outbox.is_frozen(self, now: MonotonicTime) -> Bool {
-  @is_stuck(now) or (@thawed_at is some(thawed_at) and now - thawed_at < thaw_time)
-}
+pub shared port Frames = Outbox { note_sent, note_stuck, note_taken, flow }
 
-pub shared port Frames = Outbox { note_sent, note_taken, is_frozen }
+pub fn flow() -> Flow { Frames.flow(Clock.monotonic()) }
 
-pub fn is_frozen() -> Bool { Frames.is_frozen(Clock.monotonic()) }
-
-// Passes every call on to the terminal, and times each frame.
+// Passes all output on to the terminal, and watches each picture go.
 pub data Watched {}
 
-pub Watched is ScreenIo {
-  fn draw(self, text: Str) -> ScreenIo.draw {
+pub Watched is Stdout {
+  forward write, flush
+
+  // A picture is finished even after a signal, since it can't stop inside an escape sequence.
+  fn write_unbuffered(self, picture: [u8], _more_ms: Int) -> Stdout.write_unbuffered {
     Frames.note_sent(Clock.monotonic())
-    outcome = ScreenIo.draw(text)
+    outcome = tasks.uncanceled(forever, () => send(picture))
     Frames.note_taken(Clock.monotonic())
     outcome
   }
+}
 
-  fn size(self) -> (Int, Int) { ScreenIo.size() }
-  fn palette(self) -> colors.ColorSupport { ScreenIo.palette() }
-  fn is_full_screen(self) -> Bool { ScreenIo.is_full_screen() }
-  fn hold(self) { ScreenIo.hold() }
-  fn release(self) { ScreenIo.release() }
-  fn write(self, text: Str) { ScreenIo.write(text) }
-  fn read(self, max_bytes: Size) -> ScreenIo.read { ScreenIo.read(max_bytes) }
-  fn wait_for_resize(self) -> ScreenIo.wait_for_resize { ScreenIo.wait_for_resize() }
-  fn suspend(self) -> ScreenIo.suspend { ScreenIo.suspend() }
+fn send(picture: [u8]) -> Stdout.write_unbuffered {
+  var sent = 0, taken_at = Clock.monotonic()
+  loop {
+    // This is worked out first, so that time for which the program is stopped isn't counted.
+    idle_time = Clock.monotonic() + retry_time - taken_at
+    match tasks.limit_waits(retry_time, () => Stdout.write_unbuffered(picture[sent..], 0)) {
+      :torn(count) => {
+        sent += count
+        taken_at = Clock.monotonic()
+      }
+      :timed_out => if idle_time >= patience { Frames.note_stuck() }
+      outcome => return outcome
+    }
+  }
 }

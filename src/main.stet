@@ -29,15 +29,17 @@ const time_to_stop = 5s
 fn run_view(edit game: App) -> ui.Ending {
   options = ui.Options { uses_mouse: false }
   ui.run(edit game, options, (edit draft, edit provider) => with ui.View = edit provider {
-    view.show(edit draft, ScreenIo.size(), freeze.is_frozen())
+    view.show(edit draft, ScreenIo.size(), freeze.flow())
   })
 }
 
 // Takes over the terminal, runs the view until it ends, and then puts the terminal back.
 fn run_on_screen(edit game: App) -> ui.Ending {
-  (ending, received) = terminal.full_screen(time_to_stop, screen => with ScreenIo = screen.io() {
+  (ending, received) = terminal.full_screen(time_to_stop, screen => {
     with freeze.Frames = freeze.Outbox.new() {
-      with ScreenIo = freeze.Watched {} { run_view(edit game) }
+      with Stdout = freeze.Watched {} {
+        with ScreenIo = screen.io() { run_view(edit game) }
+      }
     }
   })
 

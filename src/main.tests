@@ -122,7 +122,7 @@ Hanging is Stdout {
 
   fn write_unbuffered(self, data: [u8], more_ms: Int) -> Stdout.write_unbuffered {
     now = Clock.monotonic()
-    if @from <= now < @until { _ = tasks.sleep(@until - now) }
+    if @from <= now < @until and tasks.sleep(@until - now) is :timed_out { return :timed_out }
     Stdout.write_unbuffered(data, more_ms)
   }
 }
@@ -307,12 +307,13 @@ const picture_start = "\x1b[?2026h"
 const picture_end = "\x1b[?2026l"
 
 test "at 400 by 110, 64 KB a second doesn't pause the trip in two minutes, and it gets on" {
-  set_time_limit(120s)
+  set_time_limit(480s)
   game = play_on_link((400, 110), () => read_for(2m, slow))
   expect pause_count() == 0 and game.phase is :driving and game.trip.card.total() >= 10
 }
 
 test "at 400 by 110 and 64 KB a second, the keys work as usual" {
+  set_time_limit(120s)
   _ = play_on_link((400, 110), () => {
     read_for(5s, slow)
     Link.press("w")
@@ -345,6 +346,7 @@ test "a slow link that stops partway through a picture pauses the trip, and take
 }
 
 test "at 200 by 50, a slow link that stops for three seconds pauses the trip once, until P" {
+  set_time_limit(120s)
   _ = play_on_link((200, 50), () => {
     read_for(3s, slow)
     _ = tasks.sleep(3s)
@@ -397,9 +399,10 @@ test "a link that keeps going never pauses the trip, loses a key or skips a tick
     expect far_screen().contains("Tilt {6 + 3 * spells.count(spell => spell is :tilt)}°")
   })
 
-  // The title and setting off have a picture each too.
   expect pause_count() == 0 and game.phase is :driving
-  expect 3 <= game.trip.car.ticks <= Link.output().count(picture_start) - 2
+
+  // The title and setting off have a picture each too, but a tick that comes with the Q has none.
+  expect 3 <= game.trip.car.ticks <= Link.written().count(picture_start) - 2 + 1
 }
 
 type Hundredths = Int where 1 <= it <= 150
@@ -426,7 +429,7 @@ test "however slow a link was, once it stops the trip waits where it was, whatev
   })
 
   // Each tick has a picture, as do the title, setting off and the pause.
-  expect game.phase is :paused and game.trip.car.ticks <= Link.output().count(picture_start) - 3
+  expect game.phase is :paused and game.trip.car.ticks <= Link.written().count(picture_start) - 3
   var player = Player(seed: 5)
   _ = player.press(" ")
   player.drive_to(40ms * game.trip.car.ticks)

@@ -39,7 +39,7 @@ pub fn Player.frame(edit self) -> Frame {
   edit game = @game
   size = @size
   @session.render((edit provider) => with ui.View = edit provider {
-    view.show(edit game, size, is_frozen: false)
+    view.show(edit game, size, flow: :caught_up)
   })
 }
 

@@ -4,6 +4,7 @@ import extra/tui { Frame }
 import ./app { App, Phase }
 import ./cards
 import ./dashboard { door_rows, header_rows }
+import ./freeze { Flow }
 import ./hand { Move }
 import ./picture { Picture }
 import ./road { window_columns }
@@ -26,8 +27,8 @@ spec fn is_as_left(before: App, after: App) -> Bool {
 //
 // The terminal's size is passed in because `ui.with_size` gives the last frame's, which would let a
 // tick through just after the terminal shrinks.
-pub fn show(edit game: App, size: (Int, Int), is_frozen: Bool) {
-  spec can_be_seen = size.0 >= 80 and size.1 >= 24 and not is_frozen
+pub fn show(edit game: App, size: (Int, Int), flow: Flow) {
+  spec can_be_seen = size.0 >= 80 and size.1 >= 24 and flow is not :frozen
 
   // The trip moves only on a beat of the timer, once, and only while the road shows.
   claim App.tick.calls.size <= 1
@@ -35,6 +36,9 @@ pub fn show(edit game: App, size: (Int, Int), is_frozen: Bool) {
   claim after ui.every(_, _) returned true { App.tick called }
   claim if size.0 >= 80 and size.1 >= 24 { ui.canvas called }
   claim never uses trip.Trip.tick except [App.tick]
+
+  // It never gets ahead of a picture that the terminal is still taking.
+  claim if flow is :busy { App.tick never called }
 
   // Whatever is pressed while the game can't be seen, the player finds it as it was, or paused.
   claim if not can_be_seen { is_as_left(old game, game) }
@@ -52,13 +56,16 @@ pub fn show(edit game: App, size: (Int, Int), is_frozen: Bool) {
 
   (columns, rows) = size
   has_room = columns >= window_columns and rows >= screen_rows
-  is_visible = not is_suspending() and has_room and not is_frozen
+  is_visible = not is_suspending() and has_room and flow is not :frozen
   if not is_visible { game.pause() }
   if is_letter_pressed('q') { ui.quit() }
 
   // Listen even while hidden: a key only gets here if the last pass asked for it.
   if pressed_command(game.phase) is some(command) and is_visible { obey(edit game, command) }
-  if game.phase is :driving and ui.every("tick", tick_time) { game.tick() }
+
+  // The timer stops while the terminal is busy. Ticks would go by unseen, and term_ui would send
+  // their picture next, and so never get to the keys.
+  if game.phase is :driving and flow is :caught_up and ui.every("tick", tick_time) { game.tick() }
 
   if has_room {
     ui.canvas((edit frame) => draw(edit frame, game))
