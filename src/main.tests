@@ -377,7 +377,7 @@ test "at 80 by 24 on a fast link, a whole trip takes 165 seconds" {
 
 // A picture's size goes by the terminal's width. At 64 KB a second, it takes from 0.02 s to a
 // second.
-fn any_size() -> (Int, Int) { (each(80, 300, 500, 1_000), 24) }
+type Columns = Int where 80 <= it <= 1_000
 
 // None of these leaves the terminal for 0.4 s without taking output.
 type Spell = steady | hiccup | tilt
@@ -385,10 +385,11 @@ type Spells = List<Spell> where it.size <= 4
 type BytesPerRead = Int where slow <= it <= 2 * slow
 
 test "a link that keeps going never pauses the trip, loses a key or skips a tick's picture" (
+  columns: Columns,
   bytes_per_read: BytesPerRead,
   spells: Spells,
 ) {
-  game = play_on_link(any_size(), () => {
+  game = play_on_link((columns, 24), () => {
     for spell in spells {
       if spell is :hiccup { _ = tasks.sleep(300ms) }
       if spell is :tilt { Link.press("w") }
@@ -408,10 +409,11 @@ test "a link that keeps going never pauses the trip, loses a key or skips a tick
 type Hundredths = Int where 1 <= it <= 150
 
 test "however slow a link was, once it stops the trip waits where it was, whatever is pressed" (
+  columns: Columns,
   hundredths: Hundredths,
   key: Key,
 ) {
-  game = play_on_link(any_size(), () => {
+  game = play_on_link((columns, 24), () => {
     read_for(10ms * hundredths, slow)
     _ = tasks.sleep(1s)
     Link.press(key.bytes)
@@ -434,4 +436,31 @@ test "however slow a link was, once it stops the trip waits where it was, whatev
   _ = player.press(" ")
   player.drive_to(40ms * game.trip.car.ticks)
   expect game.trip == player.game.trip
+}
+
+test "a P that was held up by a freeze doesn't drive on, however long the pause takes to send" {
+  game = play_on_link((each(400, 2_000), 24), () => {
+    read_for(1s, slow)
+    _ = tasks.sleep(2s)
+
+    // The key arrives as the pause's picture begins.
+    begun = Link.written().count(picture_start)
+    while Link.written().count(picture_start) == begun { read_for(10ms, slow) }
+    Link.press("p")
+    read_for(3s, slow)
+  })
+
+  expect game.phase is :paused and pause_count() == 1
+}
+
+test "a signal partway through a picture lets it finish, and the terminal is put back" {
+  run_as_written()
+  Env.vars["TERM"] = "xterm-256color"
+  Terminal.columns = 1_000
+  Signals.after(100ms, :term)
+  with Stdin, Stdout = link.NearEnd {} { _ = tasks.all(() => main(), () => read_for(4s, slow)) }
+
+  (picture, after) = Link.output().cut_text(picture_end)
+  expect picture.contains("HAND OUT THE WINDOW") and Link.output().count(picture_start) == 1
+  expect after?.ends_with(leave_screen) == true and Signals.exit_signal == :term
 }
