@@ -1,0 +1,15 @@
+// Plays in a huge terminal at 64 KB a second, where a picture takes a second to send.
+import tasks
+import ./far_end { slow }
+
+fn main() {
+  var player = far_end.set_off(1_000, 300)
+  player.drive_for(3s)
+  player.press("w")
+  player.wait_for("Tilt 9°", 10s, slow)
+  player.drive_for(3s)
+
+  _ = tasks.sleep(2s)
+  player.wait_for("PAUSED", 10s, slow)
+  player.quit()
+}
