@@ -19,12 +19,15 @@
 7. The last result on the top line is always what the last scored object really earned.
 8. After Ctrl-Z, or a small or frozen terminal, a trip waits until I drive on.
 9. On one road and with one choice of driver, the same keys at the same moments of a trip always
-   give the same flight and score. They're what they were before there were cheers, and with Steady,
-   before there was a choice.
+   give the same flight and score, on any link. They're what they were before there were cheers, and
+   with Steady, before there was a choice.
 10. A sign's advice is true, whoever drives. It's up for at least a second before the speed changes
     for that sign, and the car reaches that speed before the sign is gone.
 11. A trip counts only toward the best for the choice that it started with.
 12. A cheer's number is always the true length of the run that I'm on.
+13. A terminal that takes a steady 64 KB a second or more never pauses my trip, whatever its size.
+14. A terminal that stops taking output pauses my trip, even if it was slow before, or stops partway
+    through a picture.
 
 ## The drivers
 | km/h | Open road, TRUCKS sign | Village | Bends | Highway | Behind a truck | Overtaking |
@@ -80,8 +83,10 @@
 - A wider terminal shows more of the road ahead, and the driver behaves the same. One that's too
   small pauses the trip, and takes no key but Q. The player has to resume once it's large enough.
 - A terminal counts as frozen once it has taken no output for 0.4 s, as on a hung connection, and
-  doesn't have to confirm frames. It's treated like one that's too small, until 0.3 s after it
-  recovers.
+  doesn't have to confirm frames. It's treated like one that's too small, until 0.3 s after it has
+  recovered and taken the pictures that were waiting, the pause's included.
+- On a slow link the trip waits for each picture to be taken, so no tick goes unpainted. A key that's
+  pressed meanwhile works once that picture has gone.
 - Ctrl-Z pauses a running trip even where the program can't be stopped. The title, a pause and the
   results come back as they were. A stop that's sent from outside, as by `kill -STOP`, doesn't
   pause. Keys work as soon as the game is back, even a doubled Enter after `fg`.

@@ -46,6 +46,11 @@ A terminal that's too small or frozen pauses the trip. It counts as frozen once 
 output, so the car drives on until the buffers fill. That takes about a second locally, and may take
 longer over a network.
 
+At 80 by 24, full speed takes a link of roughly 200 KB a second, and a larger terminal needs more.
+A slower link slows the trip without changing its rules: at 80 by 24 and 64 KB a second, road 5
+takes about 220 seconds in place of 165. A steady 64 KB a second or more never pauses the trip, in
+a terminal of any size. Under 64 KB a second, a link may count as frozen.
+
 ## What's proved
 The proofs are about the game's state, in calls that don't panic. Nothing is proved of what's
 painted, or of which key does what. A tick is one step of the game, and there are 25 in a second.
@@ -84,7 +89,8 @@ painted, or of which key does what. A tick is one step of the game, and there ar
   scored, and just when a sign's advice takes the cheer's place, are only tested.
 - **A running trip** goes on by exactly one tick each time the timer fires. It stands still on the
   title, in a pause and at home. It ends exactly when the car stops, and only then can a best score
-  change. That the timer fires 25 times a second is only tested.
+  change. It also stands still while the terminal is taking a picture. Noticing that, and that the
+  timer fires 25 times a second on a fast link, are only tested.
 - **At Ctrl-Z, and while the terminal is frozen or under 80 by 24,** a running trip pauses at once,
   and no key changes the game, though you can still quit. Only these and your own key pause a trip.
   Noticing each of the three is only tested.
@@ -115,6 +121,10 @@ painted, or of which key does what. A tick is one step of the game, and there ar
 - With Steady, a simple pilot scores well on generated roads, and holding one tilt doesn't.
 - The keys, the order of the choices, the ranks, the cards, `--seed`, `--driver`, 25 ticks a second,
   pausing when the real terminal shrinks or stops taking output, and putting the terminal back.
+- At 64 KB a second and up to 1,000 columns, the trip doesn't pause, keys work and each tick gets a
+  picture. If that link stops, the trip waits where it was. Road 5 with no keys ends on the same
+  score as on a fast link. slow/links.stet, which the gate doesn't run, plays whole trips on real
+  terminals.
 - Ctrl-Z stops the program and gives a real shell back, and after `fg` the trip is paused.
 - With only 16 colors, no writing, wake or outline is the color of what's behind it. How well they
   stand out isn't checked.
@@ -122,5 +132,6 @@ painted, or of which key does what. A tick is one step of the game, and there ar
 ## The code
 In src/, `hand`, `driver`, `car`, `road`, `score`, `trip` and `app` have the rules, and `route` and
 `scenery` make the world. `scene`, `dashboard` and `cards` paint on a `picture`, and `view` has the
-keys. `freeze` notices a terminal that has stopped taking output. The tests share a `player`, who
-presses keys and reads the screen, a `pilot`, who flies, and `layouts`, which finds the 48 roads.
+keys. `freeze` notices a terminal that's still taking a picture, or has stopped taking output. The
+tests share a `player`, who presses keys and reads the screen, a `pilot`, who flies, `layouts`,
+which finds the 48 roads, and `link`, a terminal of any speed.
