@@ -15,7 +15,8 @@
    worth less unless I touch it.
 5. My hand can't fly out of the top of the window, or fall out of the bottom.
 6. The car never moves while I can't see the road, except until a freeze can be noticed. README.md
-   gives that limit.
+   gives that limit. A terminal that keeps taking output counts as seen, whether or not anyone is
+   looking at it.
 7. The last result on the top line is always what the last scored object really earned.
 8. After Ctrl-Z, or a small or frozen terminal, a trip waits until I drive on.
 9. On one road and with one choice of driver, the same keys at the same moments of a trip always

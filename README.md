@@ -46,6 +46,9 @@ A terminal that's too small or frozen pauses the trip. It counts as frozen once 
 output, so the car drives on until the buffers fill. That takes about a second locally, and may take
 longer over a network.
 
+A terminal that keeps taking output counts as seen. A detached tmux is such a terminal, also after a
+dropped connection, so the car drives on in it. **Press P before you leave.**
+
 At 80 by 24, full speed takes a link of roughly 200 KB a second, and a larger terminal needs more.
 A slower link slows the trip without changing its rules: at 80 by 24 and 64 KB a second, road 5
 takes about 220 seconds in place of 165. A steady 64 KB a second or more never pauses the trip, in
