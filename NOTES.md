@@ -1,10 +1,5 @@
 # Notes
 
-## Open questions
-- Should a cheer ever cost you a sign's warning? The ticket puts the cheer in place of any advice,
-  but a long run would then hide a sign's advice until after the speed had changed, against rule 10.
-  Rule 10 is kept, and the cheer gives way for up to a second, as "Runs and cheers" says.
-
 ## Rules that must always hold
 1. My lift comes from my tilt and the airspeed right now. Nothing else pushes my hand, and a wake
    only shakes it by changing the airspeed.
@@ -67,6 +62,10 @@
 - A stall's advice comes before a cheer. So does a sign's, but only in the last second before the
   driver changes speed for it, and only until it has been up for an unbroken second. The cheer's
   time runs on behind either.
+- A cheer never costs a sign's warning. Rule 10 holds, even where a cheer then starts late or is cut
+  short.
+- Cheers may cover all of a truck's advice, and a sign's advice if the speed won't change for that
+  sign.
 
 ## Other rules
 - A stalled hand has no lift at all. That's the one exception to rule 1.
@@ -83,6 +82,7 @@
   overtakes it whatever the limit.
 - A wider terminal shows more of the road ahead, and the driver behaves the same. One that's too
   small pauses the trip, and takes no key but Q. The player has to resume once it's large enough.
+- In a wide terminal, a truck may pass in front of a sign that's still beyond the first 80 columns.
 - A terminal counts as frozen once it has taken no output for 0.4 s, as on a hung connection, and
   doesn't have to confirm frames. It's treated like one that's too small, until 0.3 s after it has
   recovered and taken the pictures that were waiting, the pause's included.
