@@ -1,5 +1,5 @@
-// Notices when the terminal is still taking a picture, and when it has stopped taking any output, as
-// it does on a hung connection. After 500 ms of either, term_ui goes on running the timers, and
+// Notices when the terminal is still taking a picture, and when it has stopped taking output, as it
+// does on a hung connection. After 500 ms of either, term_ui goes on running the timers, and
 // doesn't tell the view.
 import tasks
 
@@ -16,13 +16,10 @@ const thaw_time = 300ms
 
 pub type Flow =
   | caught_up
-  | busy    // with a picture
+  | busy  // with a picture
   | frozen
 
-pub type Outbox {
-  sending: Flow = :caught_up,
-  thawed_at: MonotonicTime? = none,
-}
+pub type Outbox { sending: Flow = :caught_up, thawed_at: MonotonicTime? = none }
 
 pub fn Outbox.new() -> Outbox { Outbox {} }
 

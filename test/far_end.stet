@@ -23,7 +23,8 @@ pub fn set_off(columns: tui.Dimension, rows: tui.Dimension) -> FarEnd {
   }
 
   // Colors are most of a picture's bytes.
-  command = exec.any_program("sh", ["-c", "NO_COLOR= TERM=xterm-256color exec \"$PROGRAM\" --seed 5"])
+  command =
+    exec.any_program("sh", ["-c", "NO_COLOR= TERM=xterm-256color exec \"$PROGRAM\" --seed 5"])
   :started(child) = exec.start(command, options) else panic("it didn't start")
   terminal = Exec.stream(child, :input) else panic("it has no terminal")
   var player = FarEnd { child, terminal, screen: tui.Pane.new(columns, rows, 0) }
