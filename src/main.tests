@@ -464,3 +464,18 @@ test "a signal partway through a picture lets it finish, and the terminal is put
   expect picture.contains("HAND OUT THE WINDOW") and Link.output().count(picture_start) == 1
   expect after?.ends_with(leave_screen) == true and Signals.exit_signal == :term
 }
+
+test "a terminal that's briefly too small pauses the trip, even in the middle of a slow picture" (
+  columns: Columns,
+  hundredths: Hundredths,
+) {
+  lead_in = 1s + 10ms * hundredths
+  small = each((79, 24), (columns, 23))
+  for (time, size) in [(lead_in, small), (lead_in + 50ms, (columns, 24))] {
+    Terminal.after(1s + time, size.0, size.1)  // The title takes a second.
+    Signals.after(1s + time, :winch)
+  }
+
+  game = play_on_link((columns, 24), () => read_for(lead_in + 4s, slow))
+  expect game.phase is :paused
+}
