@@ -87,7 +87,8 @@
   doesn't have to confirm frames. It's treated like one that's too small, until 0.3 s after it has
   recovered and taken the pictures that were waiting, the pause's included.
 - On a slow link the trip waits for each picture to be taken, so no tick goes unpainted. A key
-  that's pressed meanwhile works once that picture has gone.
+  that's pressed meanwhile works once that picture has gone. A terminal that's too small at any time
+  during that wait counts as frozen.
 - Ctrl-Z pauses a running trip even where the program can't be stopped. The title, a pause and the
   results come back as they were. A stop that's sent from outside, as by `kill -STOP`, doesn't
   pause. Keys work as soon as the game is back, even a doubled Enter after `fg`.

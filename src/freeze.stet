@@ -28,7 +28,7 @@ fn Outbox.note_sent(edit self, now: MonotonicTime) {
   @sending = if @flow(now) is :frozen { :frozen } else { :busy }
 }
 
-fn Outbox.note_stuck(edit self) { @sending = :frozen }
+fn Outbox.note_frozen(edit self) { @sending = :frozen }
 
 fn Outbox.note_taken(edit self, now: MonotonicTime) {
   if @sending is :frozen { @thawed_at = now }
@@ -39,12 +39,12 @@ fn Outbox.flow(self, now: MonotonicTime) -> Flow {
   if @thawed_at is some(thawed_at) and now - thawed_at < thaw_time { :frozen } else { @sending }
 }
 
-pub shared port Frames = Outbox { note_sent, note_stuck, note_taken, flow }
+pub shared port Frames = Outbox { note_sent, note_frozen, note_taken, flow }
 
 pub fn flow() -> Flow { Frames.flow(Clock.monotonic()) }
 
 // Passes all output on to the terminal, and watches each picture go.
-pub data Watched {}
+pub data Watched { min_columns: Int, min_rows: Int }
 
 pub Watched is Stdout {
   forward write, flush
@@ -52,13 +52,13 @@ pub Watched is Stdout {
   // A picture is finished even after a signal, since it can't stop inside an escape sequence.
   fn write_unbuffered(self, picture: [u8], _more_ms: Int) -> Stdout.write_unbuffered {
     Frames.note_sent(Clock.monotonic())
-    outcome = tasks.uncanceled(forever, () => send(picture))
+    outcome = tasks.uncanceled(forever, () => @send(picture))
     Frames.note_taken(Clock.monotonic())
     outcome
   }
 }
 
-fn send(picture: [u8]) -> Stdout.write_unbuffered {
+fn Watched.send(self, picture: [u8]) -> Stdout.write_unbuffered {
   var sent = 0, taken_at = Clock.monotonic()
   loop {
     // This is worked out first, so that time for which the program is stopped isn't counted.
@@ -68,8 +68,15 @@ fn send(picture: [u8]) -> Stdout.write_unbuffered {
         sent += count
         taken_at = Clock.monotonic()
       }
-      :timed_out => if idle_time >= patience { Frames.note_stuck() }
+      :timed_out => if idle_time >= patience { Frames.note_frozen() }
       outcome => return outcome
     }
+
+    // The view can't look meanwhile, and so would miss a shrink that's over before the picture is.
+    if @is_too_small() { Frames.note_frozen() }
   }
+}
+
+fn Watched.is_too_small(self) -> Bool {
+  Terminal.size(:output) is :ok(columns, rows) and (columns < @min_columns or rows < @min_rows)
 }

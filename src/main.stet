@@ -9,6 +9,7 @@ import extra/term_ui as ui
 import ./app { App }
 import ./driver { Choice }
 import ./freeze
+import ./road { window_columns }
 import ./route
 import ./view
 
@@ -37,7 +38,7 @@ fn run_view(edit game: App) -> ui.Ending {
 fn run_on_screen(edit game: App) -> ui.Ending {
   (ending, received) = terminal.full_screen(time_to_stop, screen => {
     with freeze.Frames = freeze.Outbox.new() {
-      with Stdout = freeze.Watched {} {
+      with Stdout = freeze.Watched { min_columns: window_columns, min_rows: view.screen_rows } {
         with ScreenIo = screen.io() { run_view(edit game) }
       }
     }

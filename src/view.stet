@@ -12,7 +12,7 @@ import ./route
 import ./scene { scene_rows }
 import ./trip { tick_time }
 
-const screen_rows = header_rows + scene_rows + door_rows
+pub const screen_rows = header_rows + scene_rows + door_rows
 
 spec fn is_as_left(before: App, after: App) -> Bool {
   after.trip == before.trip
