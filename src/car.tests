@@ -1,6 +1,6 @@
 import ./road { Truck, wake_width }
 
-fn Car.drive_to(edit self, road: Road, place: Int) {
+fn Car.drive_to_place(edit self, road: Road, place: Int) {
   while @traveled() < place and @speed > 0 { @drive(road) }
 }
 
@@ -25,9 +25,9 @@ test "the driver waits for the player to read a sign, and has obeyed it before i
   }
 
   var car = Car.new(who)
-  car.drive_to(road, 300 - 55)
+  car.drive_to_place(road, 300 - 55)
   expect car.speed == speeds[from]
-  car.drive_to(road, 300)
+  car.drive_to_place(road, 300)
   expect car.speed == speeds[to]
 }
 
@@ -44,7 +44,7 @@ test "Leadfoot changes speed twice as fast as the others" {
 test "the car stops with the sign for home in view" {
   road = Road { signs: [Sign { place: 100, zone: :village }, Sign { place: 300, zone: :home }] }
   var car = Car.new(each(Choice.all))
-  car.drive_to(road, 300)
+  car.drive_to_place(road, 300)
   expect car.speed == 0 and 300 - 54 < car.traveled() < 300
 }
 
@@ -59,7 +59,7 @@ test "the driver slows behind a truck, overtakes it and goes back to the speed f
 
   var car = Car.new(who)
   for (tail_column, speed) in [(65, usual), (43, behind), (5, overtaking), (-17, usual)] {
-    car.drive_to(road, 300 - 2 * tail_column)
+    car.drive_to_place(road, 300 - 2 * tail_column)
     expect car.speed == speed
   }
 }
@@ -72,7 +72,7 @@ test "a sign comes before a truck, and signs needn't be listed in order" {
 
   var car = Car.new(:steady)
   for (place, speed) in [(100, 50), (400, 110)] {
-    car.drive_to(road, place)
+    car.drive_to_place(road, place)
     expect car.speed == speed
   }
 }
@@ -95,7 +95,7 @@ test "in a relay, the wheel changes hands at the sign after each of the first tw
 
   var car = Car.new(:relay), last = Driver.dawdler
   for i, (who, change) in turns {
-    car.drive_to(road, signs[i].place - 55)
+    car.drive_to_place(road, signs[i].place - 55)
     while car.steps + car.speed < (signs[i].place - 54) * steps_per_column { car.drive(road) }
     expect car.driver == last
 
@@ -117,7 +117,7 @@ test "a driver who has taken over slows for a truck at the usual rate" {
   }
 
   var car = Car.new(:relay)
-  car.drive_to(road, 360 - 2 * 64)
+  car.drive_to_place(road, 360 - 2 * 64)
   speed = car.speed
   for _ in 0..20 { car.drive(road) }
   expect car.driver is :steady and car.speed == speed - 10

@@ -14,7 +14,7 @@ fn play(seed: Int, choice: Choice, presses: [(Duration, Str)]) -> Player {
   var player = Player(seed: seed, choice: choice)
   _ = player.press(" ")
   for (time, keys) in presses {
-    player.drive_to(time)
+    player.drive_to_time(time)
     _ = player.press(keys)
   }
 
@@ -24,7 +24,7 @@ fn play(seed: Int, choice: Choice, presses: [(Duration, Str)]) -> Player {
 fn advice_line(edit player: Player) -> Text { copy player.screen().lines()[21].trim() }
 
 fn expect_line(edit player: Player, time: Duration, line: Str) {
-  player.drive_to(time)
+  player.drive_to_time(time)
   expect advice_line(edit player) == line
 }
 
@@ -33,7 +33,7 @@ fn expect_score(edit player: Player, score: Int) {
 }
 
 fn expect_final_score(edit player: Player, score: Str) {
-  player.drive_until(9_999)
+  player.drive_home()
   expect player.screen().contains("You scored {score} on road")
 }
 
@@ -60,7 +60,7 @@ test "the third skim is cheered for two seconds, in place of the advice" {
 
 test "a cheer starts with the score, is green, and lasts just 50 ticks" {
   var player = three_skims()
-  player.drive_to(23s)
+  player.drive_to_time(23s)
   while number_after(player.screen(), "Score") == 300 {
     expect advice_line(edit player) == truck_advice
     player.wait(1)
@@ -107,7 +107,7 @@ test "a run goes on after its cheer has run out" {
 
 test "in a pause a cheer stays, and its time stands still" {
   var player = three_skims()
-  player.drive_to(25s)
+  player.drive_to_time(25s)
   expect player.press("p").contains("PAUSED")
   player.wait(125)
   expect advice_line(edit player) == "3 skims in a row!"
@@ -118,12 +118,12 @@ test "in a pause a cheer stays, and its time stands still" {
 
 test "a stall's advice comes first, and the cheer's time runs on behind it" {
   var player = three_skims()
-  player.drive_to(24_400ms)
+  player.drive_to_time(24_400ms)
   _ = player.press("wwwwww")
   expect_line(edit player, 24_600ms, "STALLED! Flatten your hand with Space.")
   expect player.press("p").contains("STALLED! Drive on with P")
   _ = player.press("p")
-  player.drive_to(24_800ms)
+  player.drive_to_time(24_800ms)
   _ = player.press(" ")
   expect_line(edit player, 25_200ms, "3 skims in a row!")
   expect_line(edit player, 26_280ms, truck_advice)
@@ -131,7 +131,7 @@ test "a stall's advice comes first, and the cheer's time runs on behind it" {
 
 test "a new trip has no run, and no cheer left over" {
   var player = four_skims()
-  player.drive_until(9_999)
+  player.drive_home()
   _ = player.press("r")
   expect player.game.trip.card.run_length() == 0
   while player.game.phase is :driving {

@@ -13,7 +13,7 @@ test "in a wake, ≈ is a blast and · is a lull, and the gauges show the air th
   var player = Player(seed: each(1, 2)), blasts = 0, lulls = 0
   _ = player.press(each(" ", " wwww", " sss"))
   while player.game.phase is :driving {
-    player.drive_until(player.game.trip.car.traveled() + 1)
+    player.drive_to_place(player.game.trip.car.traveled() + 1)
     trip = copy player.game.trip
     if trip.road.trucks.all(truck => not (0 < truck.column(trip.car.traveled()) < 80)) { continue }
 
@@ -60,19 +60,19 @@ test "each sign shows the speed that Steady goes on to do, and has its hint" {
       :home => ("HOME", "STOP", "Home: the air is about to run out.")
     }
 
-    player.drive_until(sign.place - 80)
+    player.drive_to_place(sign.place - 80)
     expect not player.screen().contains(advice)
     speed_before = number_after(player.screen(), "Car")
 
     // It can be read from when it's all in the window, and the driver doesn't react at once.
     for column in reverse 55..=69 {
-      player.drive_until(sign.place - column)
+      player.drive_to_place(sign.place - column)
       screen = player.screen()
       expect read_sign(screen, column) == [title, number] and screen.contains(advice)
       expect number_after(screen, "Car") == speed_before
     }
 
-    player.drive_until(sign.place)
+    player.drive_to_place(sign.place)
     expect number_after(player.screen(), "Car") == (number.to_int() else 0)
     seen.add(sign.zone)
   }
@@ -107,14 +107,14 @@ test "the advice at a sign, on the whole screen" {
 
   var player = Player(seed: seed, choice: choice)
   _ = player.press(" ")
-  player.drive_to(time)
+  player.drive_to_time(time)
   expect advice_on(player.screen()) == advice
 }
 
 test "a stall's advice comes before a sign's" {
   var player = Player(choice: :dawdler)
   _ = player.press(" ")
-  player.drive_to(58s)
+  player.drive_to_time(58s)
   steep = player.press("wwwwww")
   expect steep.contains("Tilt 27°") and steep.contains("Lift 121%")
   stalled = player.press("w")
@@ -215,7 +215,7 @@ test "the top line keeps the last object's result until the next is scored" {
     (8s, "Score 160 Last: +50"),
     (10s, "Score 160 Last: far"),
   ] {
-    player.drive_to(time)
+    player.drive_to_time(time)
     expect_top_line(edit player, words)
   }
 }
@@ -223,7 +223,7 @@ test "the top line keeps the last object's result until the next is scored" {
 test "a bump reaches the top line only once the wrist has passed the object" {
   var player = Player()
   _ = player.press(" ")
-  player.drive_to(35_400ms)
+  player.drive_to_time(35_400ms)
   expect player.game.trip.card.targets[17].mark is :passing(rows) and rows < 0
   expect player.screen().contains(" bump ")
   while player.game.trip.card.passed_count() == 17 {
@@ -238,13 +238,13 @@ test "the last result stays through a pause and at home, and a new trip has none
   var player = Player()
   expect_top_line(edit player, "Score 0")
   _ = player.press(" ")
-  player.drive_to(5s)
+  player.drive_to_time(5s)
   _ = player.press("p")
   player.wait(50)
   expect_top_line(edit player, "Score 100 Last: +100")
 
   _ = player.press("p")
-  player.drive_until(9_999)
+  player.drive_home()
   expect_top_line(edit player, "Score 885 Last: bump")
   _ = player.press(each("r", "\r"))
   expect_top_line(edit player, "Score 0")
@@ -275,7 +275,7 @@ test "in a pause, a stalled hand is told to drive on first" {
 
 test "at home, a stalled hand gets the same advice as any other" {
   var player = stalled_player()
-  player.drive_until(9_999)
+  player.drive_home()
   expect player.game.trip.hand.is_stalled and not player.screen().contains("STALLED")
   expect advice_on(player.screen()) == "Home: the air is about to run out."
 }
@@ -284,7 +284,7 @@ test "the bottom line has the keys for flying, except at home" {
   flying = "↑/W tilt up   ↓/S tilt down   Space flatten   P pause   Q quit"
   var player = Player()
   for keys in ["", " ", "p", "p"] { expect bottom_line(player.press(keys)) == flying }
-  player.drive_until(9_999)
+  player.drive_home()
   expect bottom_line(player.screen()) == "Enter new road   R same road   D driver   Q quit"
   expect bottom_line(player.press(each("r", "\r"))) == flying
 }

@@ -26,14 +26,14 @@ test "a trip starts at its first driver's speed for the open road, with the leve
 
 fn expect_speeds(edit player: Player, speeds: [(Duration, Int)]) {
   for (time, speed) in speeds {
-    player.drive_to(time)
+    player.drive_to_time(time)
     expect number_after(player.screen(), "Car") == speed
   }
 }
 
 // The counts are of the objects that were skimmed, close, too far and bumped.
 fn expect_results(edit player: Player, time: Duration, score: Str, counts: [Int]) {
-  player.drive_until(9_999)
+  player.drive_home()
   expect time - 500ms < 40ms * player.game.trip.car.ticks < time + 500ms
   results = player.screen()
   expect results.contains("You scored {score} on road")
@@ -72,7 +72,7 @@ test "a relay on road 6" {
     expect name_at_wheel(player.screen()) == name and player.screen().contains("Tilt 9°")
   }
 
-  player.drive_until(9_999)
+  player.drive_home()
   expect player.screen().contains("You scored 495 of 7,800")
     and name_at_wheel(player.screen()) == "Leadfoot"
 }
@@ -86,10 +86,10 @@ test "a trip counts toward the best for its own choice, once it's finished" {
   )
 
   var player = set_off(seed, choice)
-  player.drive_to(100s)
+  player.drive_to_time(100s)
   expect player.game.trip.card.total() > 0 and player.game.best_score(choice) == 0
 
-  player.drive_until(9_999)
+  player.drive_home()
   expect player.screen().contains("Your best with {name} is {score}.")
   for other in Choice.all { expect other == choice or player.game.best_score(other) == 0 }
 }
@@ -112,14 +112,14 @@ test "D goes round the choices on the title, and does nothing on the way" {
   }
 
   _ = player.press(" ")
-  player.drive_to(5s)
+  player.drive_to_time(5s)
   for keys in ["", "p"] {
     before = player.press(keys)
     expect player.press(key) == before
   }
 
   _ = player.press("p")
-  player.drive_until(9_999)
+  player.drive_home()
   results = player.screen()
   expect results.contains("You scored 885 of 7,500")
     and results.contains(next_driver_line("Steady"))
@@ -155,7 +155,7 @@ test "at home D changes only its own line, and each choice keeps its own best" {
 
     // Steady's second trip is spent diving, so it scores nothing.
     _ = player.press(if next == "Steady" { "rsssss" } else { "r" })
-    player.drive_until(9_999)
+    player.drive_home()
   }
 
   expect player.screen().contains("You scored 0 of")

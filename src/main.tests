@@ -434,7 +434,7 @@ test "however slow a link was, once it stops the trip waits where it was, whatev
   expect game.phase is :paused and game.trip.car.ticks <= Link.written().count(picture_start) - 3
   var player = Player(seed: 5)
   _ = player.press(" ")
-  player.drive_to(40ms * game.trip.car.ticks)
+  player.drive_to_time(40ms * game.trip.car.ticks)
   expect game.trip == player.game.trip
 }
 

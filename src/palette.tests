@@ -13,7 +13,7 @@ fn stands_out(run: Run) -> Bool { among_16(run.style.color) != among_16(run.styl
 test "a wake can be seen against the sky" {
   var player = Player()
   _ = player.press(" ")
-  player.drive_until(player.game.trip.road.trucks[0].place - 120)
+  player.drive_to_place(player.game.trip.road.trucks[0].place - 120)
   marks = player.frame()
     .runs()[1..16]
     .flat_map(runs => runs.filter(run => run.text.contains("≈") or run.text.contains("·")))

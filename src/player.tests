@@ -30,7 +30,7 @@ pub fn Player.in_phase(phase: Phase, keys: Str = "") -> Player {
   var player = Player()
   if phase is not :title { _ = player.press(" {keys}") }
   if phase is :paused { _ = player.press("p") }
-  if phase is :arrived { player.drive_until(9_999) }
+  if phase is :arrived { player.drive_home() }
   expect player.game.phase == phase
   player
 }
@@ -63,14 +63,19 @@ pub fn Player.wait(edit self, ticks: Int) {
   }
 }
 
-// Drives until the car has traveled this many columns, or the trip is over. This skips the timer
-// and the frames in between, which would take most of a test's time.
-pub fn Player.drive_until(edit self, traveled: Int) {
-  while @game.phase is :driving and @game.trip.car.traveled() < traveled { @game.tick() }
+// This and the next two skip the timer and the frames on the way, which would take most of a test's
+// time.
+pub fn Player.drive_home(edit self) {
+  while @game.phase is :driving { @game.tick() }
 }
 
-// Drives until the trip is this old, in the same way.
-pub fn Player.drive_to(edit self, time: Duration) {
+// Drives until the car has traveled this many columns, or is home.
+pub fn Player.drive_to_place(edit self, place: Int) {
+  while @game.phase is :driving and @game.trip.car.traveled() < place { @game.tick() }
+}
+
+// Drives until the trip is this old.
+pub fn Player.drive_to_time(edit self, time: Duration) {
   while 40ms * @game.trip.car.ticks < time {
     expect @game.phase is :driving
     @game.tick()

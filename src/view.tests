@@ -60,10 +60,10 @@ test "fingers that dip into a silo between two ticks have touched it" {
   _ = player.press(" ")
 
   // The fingers are a row above the first silo, and the wrist hasn't reached it.
-  player.drive_until(36)
+  player.drive_to_place(36)
   _ = player.press("sssss")
   _ = player.press("wwwww")
-  player.drive_until(48)
+  player.drive_to_place(48)
   expect player.screen().contains("Score 0 ") and player.screen().contains(" bump")
 }
 
@@ -120,7 +120,7 @@ test "in a terminal that's too small, Enter and D leave the title or the results
   var player = Player()
   if each(false, true) {
     player.game.resume()
-    player.drive_until(9_999)
+    player.drive_home()
   }
 
   before = player.screen()
@@ -148,7 +148,7 @@ test "any size of terminal can be drawn on" {
 test "home shows the results, and another trip keeps only the best score" {
   var player = Player()
   player.game.resume()
-  while player.game.phase is :driving { player.game.tick() }
+  player.drive_home()
   total = player.game.trip.card.total()
   results = player.press(" w")
   expect total > 0 and results.contains("You scored {total.with_commas()} of")
@@ -161,7 +161,7 @@ test "home shows the results, and another trip keeps only the best score" {
 
   // This trip is spent diving, so it scores nothing.
   _ = player.press("sssss")
-  while player.game.phase is :driving { player.game.tick() }
+  player.drive_home()
   expect player.screen().contains("You scored 0 of")
   expect player.screen().contains("Your best with Steady is {total.with_commas()}.")
 }
@@ -169,7 +169,7 @@ test "home shows the results, and another trip keeps only the best score" {
 test "R drives the same road again, whichever it was" {
   var player = Player(seed: 77)
   _ = player.press(" ")
-  player.drive_until(9_999)
+  player.drive_home()
   _ = player.press("r")
   expect player.game.seed == 77 and player.game.trip == App.new(77, :steady).trip
 }
@@ -201,8 +201,8 @@ test "a larger terminal shows the same window, and more of the road ahead" {
   _ = small.press(" ")
   _ = large.press(" ")
   for traveled in 0..=1_700 by 50 {
-    small.drive_until(traveled)
-    large.drive_until(traveled)
+    small.drive_to_place(traveled)
+    large.drive_to_place(traveled)
     large_lines = large.screen().lines().map(line => line.pad_end(200).char_list())
     for row, line in small.screen().lines() {
       expect line.pad_end(80).char_list() == large_lines[row + 3][..80]
@@ -222,7 +222,7 @@ test "the marker for home moves on as the objects are passed" {
   }
 
   expect player.screen().contains(" {"━".repeat(15)}●{"─".repeat(15)} Home")
-  player.drive_until(9_999)
+  player.drive_home()
   expect player.screen().contains(" {"━".repeat(30)}● Home")
 }
 
