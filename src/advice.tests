@@ -26,7 +26,7 @@ fn keys_in(text: Str) -> Text {
 }
 
 test "a stall is announced until home, and pressing the keys that are named ends it" {
-  var player = Player.in_phase(each(Phase.all), each(wrist_keys))
+  var player = Player(each(Phase.all), keys: each(wrist_keys))
   advice = copy player.screen().lines()[21]
   is_in_trouble = player.game.trip.hand.is_stalled and player.game.phase is not :arrived
   expect advice.contains("STALLED") == is_in_trouble
@@ -38,11 +38,11 @@ test "a stall is announced until home, and pressing the keys that are named ends
 
 // On the title and in a pause, the bottom line gives the keys for the flight that's to come.
 test "while driving and at home, each key on the bottom line does what it says" {
-  var start = Player.in_phase(each(Phase.driving, :arrived), each(wrist_keys))
+  var start = Player(each(Phase.driving, :arrived), keys: each(wrist_keys))
   before = copy start.game
   for entry in start.screen().lines()[23].trim().split_text("   ") {
     (key, some(promise)) = entry.cut(' ') else panic("{entry} says nothing")
-    var player = Player()
+    var player = Player(:title)
     player.game = before
     _ = player.frame()
     _ = player.press(keys_in(key))

@@ -31,7 +31,6 @@ test "the percent is of the points that were there to be won" {
 
 // Lets the pilot fly the first part of the road, and then dives the rest of the way home.
 fn fly_home(edit player: Player, piloted_columns: Int) {
-  player.game.resume()
   while player.game.phase is :driving {
     if player.game.trip.car.traveled() >= piloted_columns {
       player.game.steer(:tilt_down)
@@ -52,7 +51,7 @@ test "the rank at home goes by the share of the points that were there to be won
     (9_999, 75, 100, "swallow"),
   )
 
-  var player = Player()
+  var player = Player(:driving)
   fly_home(edit player, piloted_columns)
   card = copy player.game.trip.card
   expect least <= card.total() / card.targets.size <= most
@@ -60,7 +59,7 @@ test "the rank at home goes by the share of the points that were there to be won
 }
 
 test "the title tells the real points and the real stall" {
-  var player = Player()
+  var player = Player(:title)
   title = player.screen()
   worths = [0, 1, 2, 3].map(rows => "{score.points(rows)}".pad_start(6)).join("")
   expect title.contains("Rows left clear     0     1     2     3")
@@ -70,7 +69,7 @@ test "the title tells the real points and the real stall" {
 
 test "the results show the whole number of any road" {
   seed = each(0, 99_999, 1_799_443_778_123_456_789, Int.min_value())
-  var player = Player(seed: seed)
+  var player = Player(:driving, seed: seed)
   fly_home(edit player, 9_999)
   expect player.screen().contains("on road {seed}.")
 }

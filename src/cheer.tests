@@ -9,18 +9,6 @@ import ./trip { Trip }
 
 const truck_advice = "Truck! In its wake, a blast (≈) throws you up and a lull (·) drops you."
 
-// Sets off, and presses each of the keys at its time.
-fn play(seed: Int, choice: Choice, presses: [(Duration, Str)]) -> Player {
-  var player = Player(seed: seed, choice: choice)
-  _ = player.press(" ")
-  for (time, keys) in presses {
-    player.drive_to_time(time)
-    _ = player.press(keys)
-  }
-
-  player
-}
-
 fn advice_line(edit player: Player) -> Text { copy player.screen().lines()[21].trim() }
 
 fn expect_line(edit player: Player, time: Duration, line: Str) {
@@ -38,10 +26,16 @@ fn expect_final_score(edit player: Player, score: Str) {
 }
 
 // The third skim is scored shortly before 24.4 s.
-fn three_skims() -> Player { play(3, :dawdler, [(17_600ms, "w")]) }
+fn three_skims() -> Player {
+  var player = Player(:driving, seed: 3, choice: :dawdler)
+  player.press_at(17_600ms, "w")
+  player
+}
 
 fn four_skims() -> Player {
-  play(10, :steady, [(8s, "s"), (11_600ms, "w"), (15_200ms, "w")])
+  var player = Player(:driving, seed: 10)
+  for (time, key) in [(8s, "s"), (11_600ms, "w"), (15_200ms, "w")] { player.press_at(time, key) }
+  player
 }
 
 test "the third skim is cheered for two seconds, in place of the advice" {
@@ -89,7 +83,8 @@ test "the next skim replaces a cheer, and a close pass ends it" {
 }
 
 test "a bump ends a cheer only once it's scored" {
-  var player = play(5, :steady, [(22s, "s")])
+  var player = Player(:driving, seed: 5)
+  player.press_at(22s, "s")
   expect_line(edit player, 24_800ms, "3 skims in a row!")
   expect_score(edit player, 320)
   expect player.game.trip.card.targets.any(target => target.mark is :passing(rows) and rows < 0)
@@ -98,7 +93,8 @@ test "a bump ends a cheer only once it's scored" {
 }
 
 test "a run goes on after its cheer has run out" {
-  var player = play(5, :dawdler, [(20_400ms, "w"), (21_200ms, "w"), (22_800ms, "w")])
+  var player = Player(:driving, seed: 5, choice: :dawdler)
+  for time in [20_400ms, 21_200ms, 22_800ms] { player.press_at(time, "w") }
   expect_line(edit player, 25s, "3 skims in a row!")
   expect_line(edit player, 26_240ms, truck_advice)
   expect_line(edit player, 27s, "4 skims in a row!")
@@ -118,13 +114,11 @@ test "in a pause a cheer stays, and its time stands still" {
 
 test "a stall's advice comes first, and the cheer's time runs on behind it" {
   var player = three_skims()
-  player.drive_to_time(24_400ms)
-  _ = player.press("wwwwww")
+  player.press_at(24_400ms, "wwwwww")
   expect_line(edit player, 24_600ms, "STALLED! Flatten your hand with Space.")
   expect player.press("p").contains("STALLED! Drive on with P")
   _ = player.press("p")
-  player.drive_to_time(24_800ms)
-  _ = player.press(" ")
+  player.press_at(24_800ms, " ")
   expect_line(edit player, 25_200ms, "3 skims in a row!")
   expect_line(edit player, 26_280ms, truck_advice)
 }
@@ -145,7 +139,7 @@ test "a new trip has no run, and no cheer left over" {
 }
 
 test "a cheer covers a sign's advice until the last second before the speed changes" {
-  var player = play(25, :leadfoot, [])
+  var player = Player(:driving, seed: 25, choice: :leadfoot)
   expect_line(edit player, 71_840ms, "3 skims in a row!")
   advice = "Village: Leadfoot will do 65 km/h, where 12° gives 112% lift. Climb early."
   speed = number_after(player.screen(), "Car")
@@ -164,14 +158,14 @@ fn let_pilot_fly_one_tick(edit player: Player) {
 }
 
 test "a run and its cheer go on through a change of driver" {
-  var player = play(1, :relay, [])
+  var player = Player(:driving, choice: :relay)
   while player.game.trip.car.driver is :dawdler { let_pilot_fly_one_tick(edit player) }
   expect name_at_wheel(player.screen()) == "Steady"
   expect advice_line(edit player) == "17 skims in a row!"
 }
 
 test "there's no cheer at home, even if one had time left" {
-  var player = play(21, :leadfoot, [])
+  var player = Player(:driving, seed: 21, choice: :leadfoot)
   while player.game.trip.car.speed > 1 { let_pilot_fly_one_tick(edit player) }
   expect advice_line(edit player) == "6 skims in a row!"
   player.wait(1)

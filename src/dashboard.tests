@@ -10,8 +10,8 @@ fn marks_at_wrist(screen: Str) -> Set<Char> {
 
 test "in a wake, ≈ is a blast and · is a lull, and the gauges show the air that's felt" {
   set_time_limit(120s)
-  var player = Player(seed: each(1, 2)), blasts = 0, lulls = 0
-  _ = player.press(each(" ", " wwww", " sss"))
+  var player = Player(:driving, seed: each(1, 2), keys: each("", "wwww", "sss"))
+  var blasts = 0, lulls = 0
   while player.game.phase is :driving {
     player.drive_to_place(player.game.trip.car.traveled() + 1)
     trip = copy player.game.trip
@@ -44,8 +44,7 @@ fn read_sign(screen: Str, column: Int) -> List<Text> {
 }
 
 test "each sign shows the speed that Steady goes on to do, and has its hint" {
-  var player = Player(seed: each(1..=4)), seen = Set<Zone>()
-  _ = player.press(" ")
+  var player = Player(:driving, seed: each(1..=4)), seen = Set<Zone>()
   for sign in copy player.game.trip.road.signs {
     (title, number, advice) = match sign.zone {
       :fields => ("OPEN ROAD", "90", "Open road: Steady will do 90 km/h, where 6° gives 108% lift.")
@@ -105,15 +104,13 @@ test "the advice at a sign, on the whole screen" {
     (6, Choice.relay, 124s, "Trucks ahead: Leadfoot will do 120 km/h, where 3° gives 96% lift."),
   )
 
-  var player = Player(seed: seed, choice: choice)
-  _ = player.press(" ")
+  var player = Player(:driving, seed: seed, choice: choice)
   player.drive_to_time(time)
   expect advice_on(player.screen()) == advice
 }
 
 test "a stall's advice comes before a sign's" {
-  var player = Player(choice: :dawdler)
-  _ = player.press(" ")
+  var player = Player(:driving, choice: :dawdler)
   player.drive_to_time(58s)
   steep = player.press("wwwwww")
   expect steep.contains("Tilt 27°") and steep.contains("Lift 121%")
@@ -206,8 +203,7 @@ fn expect_top_line(edit player: Player, words: Str) {
 }
 
 test "the top line keeps the last object's result until the next is scored" {
-  var player = Player()
-  _ = player.press(" ")
+  var player = Player(:driving)
   for (time, words) in [
     (3s, "Score 0"),
     (5s, "Score 100 Last: +100"),
@@ -221,8 +217,7 @@ test "the top line keeps the last object's result until the next is scored" {
 }
 
 test "a bump reaches the top line only once the wrist has passed the object" {
-  var player = Player()
-  _ = player.press(" ")
+  var player = Player(:driving)
   player.drive_to_time(35_400ms)
   expect player.game.trip.card.targets[17].mark is :passing(rows) and rows < 0
   expect player.screen().contains(" bump ")
@@ -235,11 +230,10 @@ test "a bump reaches the top line only once the wrist has passed the object" {
 }
 
 test "the last result stays through a pause and at home, and a new trip has none" {
-  var player = Player()
+  var player = Player(:title)
   expect_top_line(edit player, "Score 0")
   _ = player.press(" ")
-  player.drive_to_time(5s)
-  _ = player.press("p")
+  player.press_at(5s, "p")
   player.wait(50)
   expect_top_line(edit player, "Score 100 Last: +100")
 
@@ -257,8 +251,7 @@ fn bottom_line(screen: Str) -> Text { copy screen.lines()[23].trim() }
 
 // A second into road 1, with the hand at 30°.
 fn stalled_player() -> Player {
-  var player = Player()
-  _ = player.press(" ")
+  var player = Player(:driving)
   player.wait(25)
   expect player.press("wwwwwwww").contains("Tilt 30°")
   player
@@ -282,7 +275,7 @@ test "at home, a stalled hand gets the same advice as any other" {
 
 test "the bottom line has the keys for flying, except at home" {
   flying = "↑/W tilt up   ↓/S tilt down   Space flatten   P pause   Q quit"
-  var player = Player()
+  var player = Player(:title)
   for keys in ["", " ", "p", "p"] { expect bottom_line(player.press(keys)) == flying }
   player.drive_home()
   expect bottom_line(player.screen()) == "Enter new road   R same road   D driver   Q quit"

@@ -3,12 +3,6 @@ import ./app { Phase }
 import ./player { Player, name_at_wheel, number_after, tally }
 import ./trip { Trip }
 
-fn set_off(seed: Int, choice: Choice) -> Player {
-  var player = Player(seed: seed, choice: choice)
-  _ = player.press(" ")
-  player
-}
-
 test "a trip starts at its first driver's speed for the open road, with the level tilt" {
   (choice, name, gauges) = each(
     (Choice.dawdler, "Dawdler", [9, 98, 70]),
@@ -17,7 +11,7 @@ test "a trip starts at its first driver's speed for the open road, with the leve
     (:relay, "Dawdler", [9, 98, 70]),
   )
 
-  var player = Player(choice: choice)
+  var player = Player(:title, choice: choice)
   for screen in [player.screen(), player.press(" ")] {
     expect name_at_wheel(screen) == name
     expect ["Tilt", "Lift", "Car"].map(word => number_after(screen.lines()[22], word)) == gauges
@@ -47,7 +41,7 @@ fn expect_results(edit player: Player, time: Duration, score: Str, counts: [Int]
 }
 
 test "Dawdler on road 1" {
-  var player = set_off(1, :dawdler)
+  var player = Player(:driving, choice: :dawdler)
   expect_speeds(edit player, [(22s, 55), (29s, 85), (58s, 45)])
   lines = player.screen().lines().map(line => copy line)
   expect lines[16].contains("VILLAGE") and lines[17].trim() == "50"
@@ -55,13 +49,13 @@ test "Dawdler on road 1" {
 }
 
 test "Leadfoot on road 1" {
-  var player = set_off(1, :leadfoot)
+  var player = Player(:driving, choice: :leadfoot)
   expect_speeds(edit player, [(14s, 70), (18s, 135), (20_600ms, 120), (65s, 140), (79s, 65)])
   expect_results(edit player, 128s, "525 of 7,500", [4, 3, 9, 59])
 }
 
 test "a relay on road 6" {
-  var player = set_off(6, :relay)
+  var player = Player(:driving, seed: 6, choice: :relay)
   for (time, name, speed) in [
     (74s, "Dawdler", 45),
     (78s, "Steady", 110),
@@ -85,7 +79,7 @@ test "a trip counts toward the best for its own choice, once it's finished" {
     (6, Choice.relay, "Relay", 495),
   )
 
-  var player = set_off(seed, choice)
+  var player = Player(:driving, seed: seed, choice: choice)
   player.drive_to_time(100s)
   expect player.game.trip.card.total() > 0 and player.game.best_score(choice) == 0
 
@@ -97,7 +91,7 @@ test "a trip counts toward the best for its own choice, once it's finished" {
 fn next_driver_line(name: Str) -> Text { "Next driver: {name} (D changes it)" }
 
 test "D goes round the choices on the title, and does nothing on the way" {
-  var player = Player()
+  var player = Player(:title)
   expect player.screen().contains(next_driver_line("Steady"))
   key = each("d", "D")
   for (choice, name, speed) in [
@@ -129,13 +123,13 @@ test "the next trip uses the choice, however it's started" {
   (phase, start) =
     each((Phase.title, " "), (:title, "\r"), (:title, "p"), (:arrived, "\r"), (:arrived, "r"))
   (keys, choice) = each(("d", Choice.leadfoot), ("dd", Choice.relay), ("ddd", Choice.dawdler))
-  var player = Player.in_phase(phase)
+  var player = Player(phase)
   _ = player.press(keys + start)
   expect player.game.phase is :driving and player.game.trip == Trip.new(player.game.seed, choice)
 }
 
 test "at home D changes only its own line, and each choice keeps its own best" {
-  var player = Player.in_phase(:arrived)
+  var player = Player(:arrived)
   for (best, choice, next) in [
     (885, "Steady", "Leadfoot"),
     (525, "Leadfoot", "Relay"),

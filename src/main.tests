@@ -76,8 +76,7 @@ test "--seed drives that road, at 25 ticks a second" {
   Stdin.after(3020ms, "q")
   expect main() == 0
 
-  var player = Player(seed: seed)
-  _ = player.press(" ")
+  var player = Player(:driving, seed: seed)
   player.wait(50)
   expect last_screen() == player.screen()
 }
@@ -95,8 +94,7 @@ test "--driver chooses who drives" {
   Stdin.after(3020ms, "q")
   expect main() == 0
 
-  var player = Player(choice: choice)
-  _ = player.press(" ")
+  var player = Player(:driving, choice: choice)
   player.wait(50)
   expect last_screen() == player.screen()
 }
@@ -159,8 +157,7 @@ test "after any freeze the trip is paused just where it froze, whatever was pres
   Stdin.after(until + 1s, "q")
   run_with_hang(from, until)
 
-  var player = Player()
-  _ = player.press(" ")
+  var player = Player(:driving)
   player.wait(ticks)
   expect last_screen() == player.press("p")
 }
@@ -212,8 +209,7 @@ test "a running trip comes back from Ctrl-Z paused, just where it stopped" {
   expect last_screen().contains("PAUSED")
   expect last_screen().contains("Score 100 ") and last_screen().contains("Last: +100")
 
-  var player = Player()
-  _ = player.press(" ")
+  var player = Player(:driving)
   player.wait(125)
   expect last_screen() == player.press("p")
 }
@@ -231,7 +227,7 @@ test "after Ctrl-Z and P, the trip ends on the score that it would have had" {
 
 test "the title, a pause and the results come back from Ctrl-Z as they were" {
   run_as_written()
-  var player = Player.in_phase(each(Phase.title, :paused, :arrived))
+  var player = Player(each(Phase.title, :paused, :arrived))
   before = player.screen()
   Stdin.after(1s, ctrl_z)
   Stdin.after(11s, "q")
@@ -244,7 +240,7 @@ type Absence = stop(Text) | shrink(Duration)
 test "however the player loses sight of a trip, and however briefly, it waits just where it was" {
   run_as_written()
   sim.set_max_delay(0ms)  // Otherwise the shortest shrink is over before the size can be asked for.
-  var player = Player.in_phase(:driving), game = copy player.game
+  var player = Player(:driving), game = copy player.game
   from = each(1ms, 39ms, 41ms, 95ms, 399ms)
   match each(
     Absence.stop(ctrl_z),
@@ -432,8 +428,7 @@ test "however slow a link was, once it stops the trip waits where it was, whatev
 
   // Each tick has a picture, as do the title, setting off and the pause.
   expect game.phase is :paused and game.trip.car.ticks <= Link.written().count(picture_start) - 3
-  var player = Player(seed: 5)
-  _ = player.press(" ")
+  var player = Player(:driving, seed: 5)
   player.drive_to_time(40ms * game.trip.car.ticks)
   expect game.trip == player.game.trip
 }

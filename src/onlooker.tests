@@ -125,7 +125,6 @@ fn expect_true_cheer(screen: Str, passed: [Int], ticks_since_last: Int) {
 fn watch_trip(edit player: Player, misjudged_rows: [Int]) -> List<Int> {
   var onlooker = Onlooker {}, passed = List<Int>(), score = 0, was_traveled = 0
   var ticks_since_last = 0
-  _ = player.press(" ")
   while player.game.phase is :driving {
     misjudged = misjudged_rows[player.game.trip.car.ticks / 150 % misjudged_rows.size]
     if pilot.next_move(player.game.trip, misjudged) is some(move) {
@@ -171,7 +170,7 @@ test "the score and the results are what an onlooker would count, all the way ho
 
   // On road 34, the closest pass over one object is on a screen that a key draws.
   (seed, choice) = each((1, Choice.steady), (2, :steady), (3, :steady), (34, :steady), (6, :relay))
-  var player = Player(seed: seed, choice: choice)
+  var player = Player(:driving, seed: seed, choice: choice)
   passed = watch_trip(edit player, [0, 1, -2, 3, 0, 6, 2])
 
   // The pilot's mistakes have to bring about every kind of outcome.

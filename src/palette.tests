@@ -11,8 +11,7 @@ fn among_16(color: Color) -> Text {
 fn stands_out(run: Run) -> Bool { among_16(run.style.color) != among_16(run.style.background) }
 
 test "a wake can be seen against the sky" {
-  var player = Player()
-  _ = player.press(" ")
+  var player = Player(:driving)
   player.drive_to_place(player.game.trip.road.trucks[0].place - 120)
   marks = player.frame()
     .runs()[1..16]
@@ -54,7 +53,7 @@ fn expect_all_outlines_stand_out(frame: Frame) {
 
 test "everything that's written or flown over can be seen, from the title to the results" {
   set_time_limit(120s)
-  var player = Player(seed: each(1, 2))
+  var player = Player(:title, seed: each(1, 2))
   expect_all_writing_stands_out(player.frame())
   _ = player.press(" wwwwwwwwp")
   expect_all_writing_stands_out(player.frame())

@@ -18,16 +18,16 @@ pub table Key  | bytes: Str {
 
 pub data Player { game: App, session: ui.Session, size: (Int, Int) }
 
-// At the title.
-pub fn Player.new(size: (Int, Int) = (80, 24), seed: Int = 1, choice: Choice = :steady) -> Player {
+// Starts the game, and plays it as far as this phase. `keys` are pressed just after setting off.
+pub fn Player.new(
+  phase: Phase,
+  seed: Int = 1,
+  choice: Choice = :steady,
+  size: (Int, Int) = (80, 24),
+  keys: Str = "",
+) -> Player {
   var player = Player { game: App.new(seed, choice), session: ui.Session.new(size), size }
   _ = player.frame()
-  player
-}
-
-// On road 1, having pressed these keys on setting off.
-pub fn Player.in_phase(phase: Phase, keys: Str = "") -> Player {
-  var player = Player()
   if phase is not :title { _ = player.press(" {keys}") }
   if phase is :paused { _ = player.press("p") }
   if phase is :arrived { player.drive_home() }
@@ -49,6 +49,12 @@ pub fn Player.screen(edit self) -> Text { @frame().text() }
 pub fn Player.press(edit self, keys: Str) -> Text {
   @session.send_keys(keys)
   @screen()
+}
+
+// Drives until the trip is this old, and then presses these keys.
+pub fn Player.press_at(edit self, time: Duration, keys: Str) {
+  @drive_to_time(time)
+  _ = @press(keys)
 }
 
 pub fn Player.resize(edit self, size: (Int, Int)) {

@@ -4,30 +4,24 @@ import ./player { Key, Player }
 const up = "\x1b[A"
 const down = "\x1b[B"
 
-// Returns the screen after setting off and typing these keys.
-fn screen_after(keys: Str) -> Text {
-  var player = Player()
-  player.press(" {keys}")
-}
-
 test "the keys tilt and flatten the wrist" {
-  expect screen_after("").contains("Tilt 6°")
-  expect screen_after(each(up, "w", "W")).contains("Tilt 9°")
-  expect screen_after(each(down, "s", "S")).contains("Tilt 3°")
-  expect screen_after("www ").contains("Tilt 0°")
-  expect screen_after("").contains("↑/W tilt up   ↓/S tilt down   Space flatten   P pause   Q quit")
+  var player = Player(:driving)
+  expect player.screen().contains("Tilt 6°")
+  expect player.screen().contains("↑/W tilt up   ↓/S tilt down   Space flatten   P pause   Q quit")
+  (keys, degrees) = each((up, 9), ("w", 9), ("W", 9), (down, 3), ("s", 3), ("S", 3), ("www ", 0))
+  expect player.press(keys).contains("Tilt {degrees}°")
 }
 
 test "the gauges show the lift and the stall" {
-  expect screen_after("").contains("---|-█-------xxx      Lift 108%      Air 90 km/h")
-  expect not screen_after("wwwwwww").contains("STALLED")
-  stalled = screen_after("wwwwwwwwsss")
+  var player = Player(:driving)
+  expect player.screen().contains("---|-█-------xxx      Lift 108%      Air 90 km/h")
+  expect not player.press("wwwwwww").contains("STALLED")
+  stalled = player.press("wsss")
   expect stalled.contains("STALLED") and stalled.contains("---|xxxxxx█xxxxx      Lift 0%")
 }
 
 test "a sign and its hint come into view before the driver slows" {
-  var player = Player()
-  player.game.resume()
+  var player = Player(:driving)
   signs = copy player.game.trip.road.signs
   village = signs.first_where(sign => sign.zone is :village) else panic("no village")
   while village.column(player.game.trip.car.traveled()) > 60 { player.game.tick() }
@@ -37,16 +31,14 @@ test "a sign and its hint come into view before the driver slows" {
 }
 
 test "points show beside their object and in the score" {
-  var player = Player()
-  player.game.resume()
+  var player = Player(:driving)
   while player.game.trip.card.total() == 0 { player.game.tick() }
   total = player.game.trip.card.total()
   expect player.screen().contains("Score {total} ") and player.screen().contains(" +{total}")
 }
 
 test "a touch shows at once, and the trip goes on" {
-  var player = Player()
-  _ = player.press(" sssss")
+  var player = Player(:driving, keys: "sssss")
   while not (player.game.trip.card.targets[0].mark is :passing(rows) and rows < 0) {
     expect not player.screen().contains("bump")
     player.game.tick()
@@ -56,8 +48,7 @@ test "a touch shows at once, and the trip goes on" {
 }
 
 test "fingers that dip into a silo between two ticks have touched it" {
-  var player = Player()
-  _ = player.press(" ")
+  var player = Player(:driving)
 
   // The fingers are a row above the first silo, and the wrist hasn't reached it.
   player.drive_to_place(36)
@@ -68,7 +59,7 @@ test "fingers that dip into a silo between two ticks have touched it" {
 }
 
 test "nothing moves on the title or in a pause, not even the wrist" {
-  var player = Player()
+  var player = Player(:title)
   expect player.press("w").contains("HAND OUT THE WINDOW")
   player.wait(5)
   expect player.game.trip == App.new(1, :steady).trip
@@ -85,8 +76,7 @@ test "nothing moves on the title or in a pause, not even the wrist" {
 }
 
 test "the trip goes on 25 times a second, however often keys are pressed" {
-  var player = Player()
-  _ = player.press(" ")
+  var player = Player(:driving)
   keys = each("", "w", "ws ", "x")
   for _ in 0..100 {
     player.session.advance(10ms)
@@ -97,8 +87,7 @@ test "the trip goes on 25 times a second, however often keys are pressed" {
 }
 
 test "shrinking the terminal pauses the trip until the player is ready" {
-  var player = Player()
-  _ = player.press(" ")
+  var player = Player(:driving)
   player.resize(each((79, 24), (80, 23)))
   player.wait(5)
   expect player.press(" ").contains("at least 80 by 24")
@@ -109,7 +98,7 @@ test "shrinking the terminal pauses the trip until the player is ready" {
 }
 
 test "a terminal that's too small only between two ticks pauses the trip too" {
-  var player = Player.in_phase(:driving)
+  var player = Player(:driving)
   player.resize((79, 24))
   expect player.screen().contains("at least 80 by 24")
   player.resize((80, 24))
@@ -117,12 +106,7 @@ test "a terminal that's too small only between two ticks pauses the trip too" {
 }
 
 test "in a terminal that's too small, Enter and D leave the title or the results as they were" {
-  var player = Player()
-  if each(false, true) {
-    player.game.resume()
-    player.drive_home()
-  }
-
+  var player = Player(each(Phase.title, :arrived))
   before = player.screen()
   player.resize((70, 24))
   _ = player.press(each("\r", "d"))
@@ -132,23 +116,21 @@ test "in a terminal that's too small, Enter and D leave the title or the results
 }
 
 test "Q quits in a terminal that's too small" {
-  var player = Player((70, 24))
+  var player = Player(:title, size: (70, 24))
   _ = player.press("q")
   expect player.session.has_quit()
 }
 
 test "any size of terminal can be drawn on" {
   (columns, rows) = (each(0, 1, 80, 81, 300), each(0, 1, 24, 25, 90))
-  var player = Player((columns, rows))
+  var player = Player(:title, size: (columns, rows))
   _ = player.press(" ")
   player.wait(2)
   expect player.screen().contains("Tilt 6°") == (columns >= 80 and rows >= 24)
 }
 
 test "home shows the results, and another trip keeps only the best score" {
-  var player = Player()
-  player.game.resume()
-  player.drive_home()
+  var player = Player(:arrived)
   total = player.game.trip.card.total()
   results = player.press(" w")
   expect total > 0 and results.contains("You scored {total.with_commas()} of")
@@ -167,9 +149,7 @@ test "home shows the results, and another trip keeps only the best score" {
 }
 
 test "R drives the same road again, whichever it was" {
-  var player = Player(seed: 77)
-  _ = player.press(" ")
-  player.drive_home()
+  var player = Player(:arrived, seed: 77)
   _ = player.press("r")
   expect player.game.seed == 77 and player.game.trip == App.new(77, :steady).trip
 }
@@ -180,8 +160,7 @@ type Rows = Int where 22 <= it <= 25
 type Acts = List<Act> where it.size <= 40
 
 test "the car moves just when the road is on the screen, with no card over it" (acts: Acts) {
-  var player = Player()
-  _ = player.press(" ")
+  var player = Player(:driving)
   for act in acts {
     before = player.game.trip.car.ticks
     match act {
@@ -197,9 +176,7 @@ test "the car moves just when the road is on the screen, with no card over it" (
 }
 
 test "a larger terminal shows the same window, and more of the road ahead" {
-  var small = Player(), large = Player((200, 30)), has_more = false
-  _ = small.press(" ")
-  _ = large.press(" ")
+  var small = Player(:driving), large = Player(:driving, size: (200, 30)), has_more = false
   for traveled in 0..=1_700 by 50 {
     small.drive_to_place(traveled)
     large.drive_to_place(traveled)
@@ -215,8 +192,8 @@ test "a larger terminal shows the same window, and more of the road ahead" {
 }
 
 test "the marker for home moves on as the objects are passed" {
-  var player = Player()
-  expect player.press(" ").contains(" ●{"─".repeat(30)} Home")
+  var player = Player(:driving)
+  expect player.screen().contains(" ●{"─".repeat(30)} Home")
   while 2 * player.game.trip.card.passed_count() < player.game.trip.card.targets.size {
     player.game.tick()
   }
@@ -237,8 +214,7 @@ test "the same keys at the same moments give the same flight and score as ever" 
     (3, :relay, 380, 185866986),
   )
 
-  var player = Player(seed: seed, choice: choice), heights = 0
-  _ = player.press(" ")
+  var player = Player(:driving, seed: seed, choice: choice), heights = 0
   keys = ["w", "s", "ww", "pp", "ss", "wwwwwwww", " ww", "s", "w"]
   while player.game.phase is :driving {
     ticks = player.game.trip.car.ticks
