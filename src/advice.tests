@@ -1,6 +1,6 @@
 // Does as the screen says, in whatever state the game is in, and expects what the screen promised.
 import ./app { App, Phase }
-import ./player { Player }
+import ./player { Player, advice_line }
 
 // Keys that leave the hand level, diving, about to stall, just stalled, fully back, and stalled but
 // nearly flat again.
@@ -27,7 +27,7 @@ fn keys_in(text: Str) -> Text {
 
 test "a stall is announced until home, and pressing the keys that are named ends it" {
   var player = Player(each(Phase.all), keys: each(wrist_keys))
-  advice = copy player.screen().lines()[21]
+  advice = advice_line(player.screen())
   is_in_trouble = player.game.trip.hand.is_stalled and player.game.phase is not :arrived
   expect advice.contains("STALLED") == is_in_trouble
 

@@ -1,5 +1,5 @@
 import ./hand
-import ./pilot
+import ./pilot { fly_one_tick }
 import ./player { Player }
 import ./scenery { Object }
 import ./score
@@ -29,30 +29,23 @@ test "the percent is of the points that were there to be won" {
   expect rank(card) == rank_for_percent(silos)
 }
 
-// Lets the pilot fly the first part of the road, and then dives the rest of the way home.
-fn fly_home(edit player: Player, piloted_columns: Int) {
-  while player.game.phase is :driving {
-    if player.game.trip.car.traveled() >= piloted_columns {
-      player.game.steer(:tilt_down)
-    } else if pilot.next_move(player.game.trip) is some(move) {
-      player.game.steer(move)
-    }
-
-    player.game.tick()
-  }
-}
-
 test "the rank at home goes by the share of the points that were there to be won" {
   (piloted_columns, least, most, animal) = each(
     (0, 0, 19, "wet sock"),
     (700, 20, 39, "hen"),
     (1_150, 40, 59, "paper plane"),
     (1_550, 60, 74, "crop duster"),
-    (9_999, 75, 100, "swallow"),
+    (1_790, 75, 100, "swallow"),  // the whole road
   )
 
   var player = Player(:driving)
-  fly_home(edit player, piloted_columns)
+  while player.game.phase is :driving and player.game.trip.car.traveled() < piloted_columns {
+    fly_one_tick(edit player)
+  }
+
+  // The rest of the way is spent diving, so it scores nothing.
+  _ = player.press("s".repeat(12))
+  player.drive_home()
   card = copy player.game.trip.card
   expect least <= card.total() / card.targets.size <= most
   expect player.screen().contains("HOME!  You flew like a {animal}.")
@@ -70,6 +63,6 @@ test "the title tells the real points and the real stall" {
 test "the results show the whole number of any road" {
   seed = each(0, 99_999, 1_799_443_778_123_456_789, Int.min_value())
   var player = Player(:driving, seed: seed)
-  fly_home(edit player, 9_999)
+  while player.game.phase is :driving { fly_one_tick(edit player) }
   expect player.screen().contains("on road {seed}.")
 }

@@ -1,19 +1,15 @@
 // Strings skims together, and reads the advice line.
 import extra/tui { Color }
-import ./dashboard { paint_door }
 import ./driver { Choice }
 import ./layouts { find_seed_of_each_layout }
-import ./pilot
-import ./player { Player, name_at_wheel, number_after }
-import ./trip { Trip }
+import ./pilot { fly_one_tick }
+import ./player { Player, advice_line, name_at_wheel, number_after }
 
 const truck_advice = "Truck! In its wake, a blast (≈) throws you up and a lull (·) drops you."
 
-fn advice_line(edit player: Player) -> Text { copy player.screen().lines()[21].trim() }
-
 fn expect_line(edit player: Player, time: Duration, line: Str) {
   player.drive_to_time(time)
-  expect advice_line(edit player) == line
+  expect advice_line(player.screen()) == line
 }
 
 fn expect_score(edit player: Player, score: Int) {
@@ -56,18 +52,18 @@ test "a cheer starts with the score, is green, and lasts just 50 ticks" {
   var player = three_skims()
   player.drive_to_time(23s)
   while number_after(player.screen(), "Score") == 300 {
-    expect advice_line(edit player) == truck_advice
+    expect advice_line(player.screen()) == truck_advice
     player.wait(1)
   }
 
   written = player.frame().runs()[21].filter(run => not run.text.is_blank())
   expect written.map(run => run.style.color) == [Color.numbered(114)]
   for _ in 0..50 {
-    expect advice_line(edit player) == "3 skims in a row!"
+    expect advice_line(player.screen()) == "3 skims in a row!"
     player.wait(1)
   }
 
-  expect advice_line(edit player) == truck_advice
+  expect advice_line(player.screen()) == truck_advice
 }
 
 test "the next skim replaces a cheer, and a close pass ends it" {
@@ -106,7 +102,7 @@ test "in a pause a cheer stays, and its time stands still" {
   player.drive_to_time(25s)
   expect player.press("p").contains("PAUSED")
   player.wait(125)
-  expect advice_line(edit player) == "3 skims in a row!"
+  expect advice_line(player.screen()) == "3 skims in a row!"
   _ = player.press("p")
   expect_line(edit player, 25_800ms, "3 skims in a row!")
   expect_line(edit player, 26_280ms, truck_advice)
@@ -130,7 +126,7 @@ test "a new trip has no run, and no cheer left over" {
   expect player.game.trip.card.run_length() == 0
   while player.game.phase is :driving {
     if player.game.trip.car.ticks % 25 == 0 {
-      expect not advice_line(edit player).contains("skims")
+      expect not advice_line(player.screen()).contains("skims")
     }
 
     expect player.game.trip.cheer() is none
@@ -145,53 +141,41 @@ test "a cheer covers a sign's advice until the last second before the speed chan
   speed = number_after(player.screen(), "Car")
   for _ in 0..25 {
     player.wait(1)
-    expect advice_line(edit player) == advice and number_after(player.screen(), "Car") == speed
+    expect advice_line(player.screen()) == advice and number_after(player.screen(), "Car") == speed
   }
 
   player.wait(1)
   expect number_after(player.screen(), "Car") != speed
 }
 
-fn let_pilot_fly_one_tick(edit player: Player) {
-  if pilot.next_move(player.game.trip) is some(move) { player.game.steer(move) }
-  player.game.tick()
-}
-
 test "a run and its cheer go on through a change of driver" {
   var player = Player(:driving, choice: :relay)
-  while player.game.trip.car.driver is :dawdler { let_pilot_fly_one_tick(edit player) }
+  while player.game.trip.car.driver is :dawdler { fly_one_tick(edit player) }
   expect name_at_wheel(player.screen()) == "Steady"
-  expect advice_line(edit player) == "17 skims in a row!"
+  expect advice_line(player.screen()) == "17 skims in a row!"
 }
 
 test "there's no cheer at home, even if one had time left" {
   var player = Player(:driving, seed: 21, choice: :leadfoot)
-  while player.game.trip.car.speed > 1 { let_pilot_fly_one_tick(edit player) }
-  expect advice_line(edit player) == "6 skims in a row!"
+  while player.game.trip.car.speed > 1 { fly_one_tick(edit player) }
+  expect advice_line(player.screen()) == "6 skims in a row!"
   player.wait(1)
   expect player.game.phase is :arrived
-  expect advice_line(edit player) == "Home: the air is about to run out."
-}
-
-// Painting just this line saves most of the time.
-fn advice_line_of(trip: Trip) -> Text { copy paint_door(trip, :driving, 80, 1).lines()[0].trim() }
-
-fn fly_one_tick(edit trip: Trip) {
-  if pilot.next_move(trip) is some(move) { trip.steer(move) }
-  trip.tick()
+  expect advice_line(player.screen()) == "Home: the air is about to run out."
 }
 
 test "on every layout, no run of skims costs a sign's advice its second before the speed changes" {
   set_time_limit(120s)
   var choice = each(Choice.all), cheered_signs = 0
   for seed in find_seed_of_each_layout() {
-    var trip = Trip.new(seed, choice)
-    for sign in copy trip.road.signs {
-      while sign.column(trip.car.traveled()) >= 80 { fly_one_tick(edit trip) }
-      speed_before = trip.car.speed
+    var player = Player(:driving, seed: seed, choice: choice)
+    for sign in copy player.game.trip.road.signs {
+      while sign.column(player.game.trip.car.traveled()) >= 80 { fly_one_tick(edit player) }
+      speed_before = player.game.trip.car.speed
       var unbroken = 0, longest = 0, is_cheered = false
-      while trip.car.speed == speed_before and sign.column(trip.car.traveled()) > 50 {
-        line = advice_line_of(trip)
+      while player.game.trip.car.speed == speed_before
+          and sign.column(player.game.trip.car.traveled()) > 50 {
+        line = advice_line(player.dashboard())
         if line.ends_with("skims in a row!") { is_cheered = true }
         unbroken = if line.contains(" will do ") or line.starts_with("Home: ") {
           unbroken + 1
@@ -200,10 +184,10 @@ test "on every layout, no run of skims costs a sign's advice its second before t
         }
 
         longest = max(longest, unbroken)
-        fly_one_tick(edit trip)
+        fly_one_tick(edit player)
       }
 
-      expect trip.car.speed == speed_before or longest >= 25
+      expect player.game.trip.car.speed == speed_before or longest >= 25
       if is_cheered { cheered_signs += 1 }
     }
   }
@@ -214,9 +198,10 @@ test "on every layout, no run of skims costs a sign's advice its second before t
 // What each tick of the pilot's trip had. `earned` is the cheer by the ticket's words alone.
 data Sample { traveled: Int, speed: Int, earned: Int?, shown: Int? }
 
-fn sample_trip(edit trip: Trip) -> List<Sample> {
+fn sample_trip(edit player: Player) -> List<Sample> {
   var samples = List<Sample>(), next = 0, run = 0, ticks_left = 0
-  while not trip.is_over() {
+  while player.game.phase is :driving {
+    trip = player.game.trip
     if trip.card.targets.get(next)?.mark is some(:scored(rows)) {
       next += 1
       run = if rows == 0 { run + 1 } else { 0 }
@@ -232,7 +217,7 @@ fn sample_trip(edit trip: Trip) -> List<Sample> {
     })
 
     ticks_left -= 1
-    fly_one_tick(edit trip)
+    fly_one_tick(edit player)
   }
 
   samples
@@ -258,9 +243,10 @@ test "on every layout, each cheer is the one that was earned, and gives way only
   set_time_limit(120s)
   var choice = each(Choice.all), clashes = 0
   for seed in find_seed_of_each_layout() {
-    var trip = Trip.new(seed, choice)
-    samples = sample_trip(edit trip)
-    clashing = Set.of(trip.road.signs.flat_map(sign => ticks_of_clash(samples, sign.place)))
+    var player = Player(:driving, seed: seed, choice: choice)
+    samples = sample_trip(edit player)
+    signs = player.game.trip.road.signs
+    clashing = Set.of(signs.flat_map(sign => ticks_of_clash(samples, sign.place)))
     for tick, sample in samples {
       expect sample.shown == if clashing.has(tick) { none } else { sample.earned }
     }

@@ -1,6 +1,6 @@
 import ./driver { Choice }
 import ./layouts { find_seed_of_each_layout }
-import ./player { Player, name_at_wheel, number_after }
+import ./player { Player, advice_line, name_at_wheel, number_after }
 
 // The marks of a wake that can be seen in the wrist's column.
 fn marks_at_wrist(screen: Str) -> Set<Char> {
@@ -106,7 +106,7 @@ test "the advice at a sign, on the whole screen" {
 
   var player = Player(:driving, seed: seed, choice: choice)
   player.drive_to_time(time)
-  expect advice_on(player.screen()) == advice
+  expect advice_line(player.screen()) == advice
 }
 
 test "a stall's advice comes before a sign's" {
@@ -116,20 +116,7 @@ test "a stall's advice comes before a sign's" {
   expect steep.contains("Tilt 27°") and steep.contains("Lift 121%")
   stalled = player.press("w")
   expect stalled.contains("Lift 0%")
-    and advice_on(stalled) == "STALLED! Flatten your hand with Space."
-}
-
-// Returns the top line, the advice and the gauges. Leaving out the window saves most of the time.
-fn read_dashboard(trip: Trip) -> (Text, Text, Text) {
-  door = paint_door(trip, :driving, 80, door_rows).lines()
-  (paint_header(trip, 80).lines()[0], door[0].trim(), door[1])
-}
-
-fn drive_until(edit trip: Trip, traveled: Int) {
-  while trip.car.traveled() < traveled {
-    expect not trip.is_over()
-    trip.tick()
-  }
+    and advice_line(stalled) == "STALLED! Flatten your hand with Space."
 }
 
 fn cheer_or(advice: Str, trip: Trip) -> Text {
@@ -141,33 +128,35 @@ test "on every layout and with every choice, a sign's advice comes a second earl
   set_time_limit(120s)
   choice = each(Choice.all)
   for seed in find_seed_of_each_layout() {
-    var trip = Trip.new(seed, choice)
-    for sign in copy trip.road.signs {
-      drive_until(edit trip, sign.place - 79)
-      (advice, speed_before) = (hint(trip) else panic("it has no advice"), trip.car.speed)
-      expect read_dashboard(trip).1 == cheer_or(advice, trip)
+    var player = Player(:driving, seed: seed, choice: choice)
+    for sign in copy player.game.trip.road.signs {
+      player.drive_to_place(sign.place - 79)
+      advice = hint(player.game.trip) else panic("it has no advice")
+      speed_before = player.game.trip.car.speed
+      expect advice_line(player.dashboard()) == cheer_or(advice, player.game.trip)
       for _ in 0..25 {
-        trip.tick()
-        expect trip.car.speed == speed_before and hint(trip) == advice
+        player.game.tick()
+        expect player.game.trip.car.speed == speed_before and hint(player.game.trip) == advice
       }
 
+      expect player.game.phase is :driving
       if sign.zone is :home { continue }
       expect advice.ends_with(
         if sign.zone is :village { "% lift. Climb early." } else { "% lift." }
       )
-      trip.steer(:flatten)
-      for _ in 0..number_after(advice, "where") / 3 { trip.steer(:tilt_up) }
+      player.game.steer(:flatten)
+      for _ in 0..number_after(advice, "where") / 3 { player.game.steer(:tilt_up) }
 
       // It's true from before the sign starts to leave the window until the last of it does.
       for column in [0, -10] {
-        drive_until(edit trip, sign.place - column)
-        (top_line, advice_now, gauges) = read_dashboard(trip)
-        expect hint(trip) == advice and advice_now == cheer_or(advice, trip)
+        player.drive_to_place(sign.place - column)
+        (screen, trip) = (player.dashboard(), player.game.trip)
+        expect hint(trip) == advice and advice_line(screen) == cheer_or(advice, trip)
         expect advice.contains(
-          ": {name_at_wheel(top_line)} will do {number_after(gauges, "Car")} km/h, "
+          ": {name_at_wheel(screen)} will do {number_after(screen, "Car")} km/h, "
         )
         expect advice.contains(
-          "where {number_after(gauges, "Tilt")}° gives {number_after(gauges, "Lift")}% lift."
+          "where {number_after(screen, "Tilt")}° gives {number_after(screen, "Lift")}% lift."
         )
       }
     }
@@ -244,9 +233,6 @@ test "the last result stays through a pause and at home, and a new trip has none
   expect_top_line(edit player, "Score 0")
 }
 
-// The line above the gauges.
-fn advice_on(screen: Str) -> Text { copy screen.lines()[21].trim() }
-
 fn bottom_line(screen: Str) -> Text { copy screen.lines()[23].trim() }
 
 // A second into road 1, with the hand at 30°.
@@ -259,9 +245,9 @@ fn stalled_player() -> Player {
 
 test "in a pause, a stalled hand is told to drive on first" {
   var player = stalled_player()
-  expect advice_on(player.press("p"))
+  expect advice_line(player.press("p"))
     == "STALLED! Drive on with P, then flatten your hand with Space."
-  expect advice_on(player.press("p")) == "STALLED! Flatten your hand with Space."
+  expect advice_line(player.press("p")) == "STALLED! Flatten your hand with Space."
   flattened = player.press(" ")
   expect flattened.contains("Tilt 0°") and not flattened.contains("STALLED")
 }
@@ -270,7 +256,7 @@ test "at home, a stalled hand gets the same advice as any other" {
   var player = stalled_player()
   player.drive_home()
   expect player.game.trip.hand.is_stalled and not player.screen().contains("STALLED")
-  expect advice_on(player.screen()) == "Home: the air is about to run out."
+  expect advice_line(player.screen()) == "Home: the air is about to run out."
 }
 
 test "the bottom line has the keys for flying, except at home" {

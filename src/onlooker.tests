@@ -3,7 +3,7 @@
 import extra/tui { Color, Frame }
 import ./driver { Choice }
 import ./pilot
-import ./player { Player, number_after, tally }
+import ./player { Player, advice_line, number_after, tally }
 
 // Rows of an 80 by 24 screen. The sky ends at the horizon, and fingers can dip one row below it.
 const top_row = 1
@@ -113,7 +113,7 @@ fn expect_last_result(screen: Str, passed: [Int]) {
 // A cheer is up for 50 ticks from the third skim of a run on, though a sign's advice may cover it.
 fn expect_true_cheer(screen: Str, passed: [Int], ticks_since_last: Int) {
   run = passed.size - 1 - (passed.find_last_where(rows => rows != 0) else -1)
-  line = screen.lines()[21].trim()
+  line = advice_line(screen)
   if run >= 3 and ticks_since_last < 50 {
     expect line == "{run} skims in a row!" or line.contains(" will do ") or line.starts_with("Home")
   } else {

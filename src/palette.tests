@@ -1,6 +1,6 @@
 // What can be told apart on a terminal that has only the nearest of 16 colors for each of ours.
 import extra/tui { Color, Frame, Run, Style }
-import ./pilot
+import ./pilot { fly_one_tick }
 import ./player { Player }
 
 // Returns the escape sequence that the terminal gets for this color.
@@ -66,9 +66,8 @@ test "everything that's written or flown over can be seen, from the title to the
       expect_all_outlines_stand_out(frame)
     }
 
-    misjudged = [0, -2, 6][player.game.trip.car.ticks / 300 % 3]
-    if pilot.next_move(player.game.trip, misjudged) is some(move) { player.game.steer(move) }
-    player.game.tick()
+    misjudged_rows = [0, -2, 6][player.game.trip.car.ticks / 300 % 3]
+    fly_one_tick(edit player, misjudged_rows)
   }
 
   expect_all_writing_stands_out(player.frame())

@@ -1,5 +1,6 @@
 // A stand-in for a fair player, who goes by the screen and presses at most five keys a second.
 import ./hand { Move }
+import ./player { Player }
 import ./trip { Trip }
 
 // The row to aim for: over whatever is under the hand, and rising in time for what's ahead.
@@ -24,4 +25,10 @@ pub fn next_move(trip: Trip, misjudged_rows: Int = 0) -> Move? {
   tilt = (lift / F64(trip.airspeed().pow(2))).round().to_int_clamped(-1, 9)
   if tilt == trip.hand.tilt { return none }
   if tilt > trip.hand.tilt { :tilt_up } else { :tilt_down }
+}
+
+// Like the player's ways of driving, this skips the keys, the timer and the frames.
+pub fn fly_one_tick(edit player: Player, misjudged_rows: Int = 0) {
+  if next_move(player.game.trip, misjudged_rows) is some(move) { player.game.steer(move) }
+  player.game.tick()
 }

@@ -3,6 +3,7 @@
 import extra/term_ui as ui
 import extra/tui { Frame }
 import ./app { App, Phase }
+import ./dashboard
 import ./driver { Choice }
 import ./view
 
@@ -86,6 +87,19 @@ pub fn Player.drive_to_time(edit self, time: Duration) {
     expect @game.phase is :driving
     @game.tick()
   }
+}
+
+// Returns the 80 by 24 screen without its window, which takes most of the time to paint.
+pub fn Player.dashboard(self) -> Text {
+  header = dashboard.paint_header(@game.trip, 80)
+  door = dashboard.paint_door(@game.trip, @game.phase, 80, 3)
+  (header.lines() + door.lines()).join("\n")
+}
+
+// Reads the line above the gauges, from a screen of 24 rows or a `dashboard`.
+pub fn advice_line(screen: Str) -> Text {
+  lines = screen.lines()
+  copy lines[lines.size - 3].trim()
 }
 
 // Reads the number that follows a word such as "Air" or "Score".

@@ -1,4 +1,5 @@
-import ./pilot
+import ./pilot { fly_one_tick }
+import ./player { Player }
 
 test "every trip passes three villages at their limit, and gets home" (seed: Int) {
   var trip = Trip.new(seed, :steady), villages = 0
@@ -56,29 +57,16 @@ test "the objects start ahead of the hand, never overlap, and are all behind it 
   expect trip.card.targets.all(target => target.mark is :scored(_))
 }
 
-fn percent_for_pilot(seed: Int) -> Int {
-  var trip = Trip.new(seed, :steady)
-  while not trip.is_over() {
-    if pilot.next_move(trip) is some(move) { trip.steer(move) }
-    trip.tick()
-  }
-
-  100 * trip.card.total() / trip.card.best_possible()
-}
-
-fn percent_for_fixed_tilt(seed: Int, tilt: Int) -> Int {
-  var trip = Trip.new(seed, :steady)
-  trip.steer(:flatten)
-  for _ in 0..tilt { trip.steer(:tilt_up) }
-  while not trip.is_over() { trip.tick() }
-  100 * trip.card.total() / trip.card.best_possible()
-}
+fn percent_scored(card: Scorecard) -> Int { 100 * card.total() / card.best_possible() }
 
 test "every road rewards a fair player" (seed: Int) {
   set_time_limit(120s)
-  expect percent_for_pilot(seed) >= 55
+  var player = Player(:driving, seed: seed)
+  while player.game.phase is :driving { fly_one_tick(edit player) }
+  expect percent_scored(player.game.trip.card) >= 55
 }
 
 test "no tilt does well if it's just held" {
-  expect percent_for_fixed_tilt(each(1, 2), each(0..=10)) < 20
+  player = Player(:arrived, seed: each(1, 2), keys: " " + "w".repeat(each(0..=10)))
+  expect percent_scored(player.game.trip.card) < 20
 }
