@@ -148,6 +148,39 @@ test "a cheer covers a sign's advice until the last second before the speed chan
   expect number_after(player.screen(), "Car") != speed
 }
 
+const village_advice = "Village: Steady will do 50 km/h, where 18° gives 100% lift. Climb early."
+
+test "once a sign's advice has had its second, a cheer stays up while the speed changes" {
+  var player = Player(:driving, seed: 4)
+  player.press_at(34s, "w")
+  for time in [42s, 43s] { expect_line(edit player, time, village_advice) }
+  for (time, speed) in [
+    (43_200ms, 70),
+    (43_800ms, 70),
+    (44_280ms, 70),
+    (44_320ms, 69),
+    (44_400ms, 68),
+  ] {
+    expect_line(edit player, time, "3 skims in a row!")
+    expect number_after(player.screen(), "Car") == speed
+  }
+
+  expect_final_score(edit player, "765 of 7,700")
+}
+
+test "a stall breaks the second of a sign's advice, which then takes a cheer's place" {
+  var player = Player(:driving, seed: 4)
+  player.press_at(34s, "w")
+  player.press_at(42_400ms, "wwwwwww")
+  expect_line(edit player, 42_400ms, "STALLED! Flatten your hand with Space.")
+  player.press_at(42_600ms, " www")
+  expect_line(edit player, 43s, village_advice)
+  expect_line(edit player, 43_200ms, "3 skims in a row!")
+  expect_line(edit player, 43_800ms, village_advice)
+  expect_line(edit player, 44_400ms, "3 skims in a row!")
+  expect_final_score(edit player, "665 of 7,700")
+}
+
 test "a run and its cheer go on through a change of driver" {
   var player = Player(:driving, choice: :relay)
   while player.game.trip.car.driver is :dawdler { fly_one_tick(edit player) }

@@ -75,6 +75,38 @@ test "nothing moves on the title or in a pause, not even the wrist" {
   expect player.game.trip.car.ticks == 10
 }
 
+test "a capital P pauses, and Space, Enter or a capital P drives on with the same tilt" {
+  var player = Player(:driving, keys: "w")
+  expect player.press("P").contains("PAUSED")
+  screen = player.press(each(" ", "\r", "P"))
+  expect player.game.phase is :driving and not screen.contains("PAUSED")
+  expect screen.contains("Tilt 9°")
+}
+
+test "the keys for home do nothing on the way, and those for flying do nothing at home" {
+  var player = Player(:driving)
+  player.drive_to_time(5s)
+  on_the_way = player.screen()
+  for key in ["r", "R", "\r"] { expect player.press(key) == on_the_way }
+
+  player.drive_home()
+  results = player.screen()
+  expect results.contains("You scored 885 of 7,500")
+  for key in ["p", "P", " ", "w", "W", "s", "S"] { expect player.press(key) == results }
+}
+
+test "at home, a capital R drives the same road again, and a capital Q quits" {
+  var player = Player(:arrived)
+  if each(false, true) {
+    expect player.press("R").contains("Score 0 ")
+    expect player.game.phase is :driving and player.game.trip == App.new(1, :steady).trip
+  }
+
+  expect not player.session.has_quit()
+  _ = player.press("Q")
+  expect player.session.has_quit()
+}
+
 test "the trip goes on 25 times a second, however often keys are pressed" {
   var player = Player(:driving)
   keys = each("", "w", "ws ", "x")
@@ -189,6 +221,24 @@ test "a larger terminal shows the same window, and more of the road ahead" {
   }
 
   expect has_more
+}
+
+// Returns the line and the column where this text begins, counting from 1.
+fn position_of(text: Str, screen: Str) -> (Int, Int) {
+  lines = screen.lines()
+  row = lines.find_where(line => line.contains(text)) else panic("there's no {text} in {screen}")
+  (row + 1, lines[row].cut_text(text).0.char_count() + 1)
+}
+
+test "the game is centered in a larger terminal, and so are its cards" {
+  (size, top_line, card_position) =
+    each(((80, 24), 1, (4, 29)), ((80, 25), 1, (4, 29)), ((200, 27), 2, (5, 77)))
+  var player = Player(:title, size: size)
+  title = player.screen()
+  expect position_of("Score", title).0 == top_line
+  expect position_of("↑/W tilt up", title).0 == top_line + 23
+  expect position_of("HAND OUT THE WINDOW", title) == card_position
+  expect position_of("PAUSED", player.press(" p")) == card_position
 }
 
 test "the marker for home moves on as the objects are passed" {
