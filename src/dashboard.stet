@@ -1,11 +1,13 @@
 // Paints the score above the window, and the door below it with its gauges.
 import ./app { Phase }
 import ./driver { Driver, speed_for }
-import ./hand { Airspeed, Hand, degrees_per_notch, max_safe_tilt, max_tilt, min_tilt, weight }
+import ./hand {
+  Hand, degrees_per_notch, level_tilt, lift_at, max_safe_tilt, max_tilt, min_tilt, weight,
+}
 import ./picture { Color, Picture }
-import ./road { Zone, window_columns, wrist_column }
+import ./road { Zone }
 import ./score { points }
-import ./trip { Trip }
+import ./trip { Message, Trip }
 
 pub const header_rows = 1
 pub const door_rows = 3
@@ -37,16 +39,12 @@ fn verdict(rows_clear: Int) -> Text {
 
 pub fn paint_door(trip: Trip, phase: Phase, columns: Size, rows: Size) -> Picture {
   var door = Picture.new(columns, rows, trim)
-  if trip.hand.is_stalled and stall_advice(phase) is some(text) {
-    door.write(1, 0, text, alarm)
-  } else if trip.cheer() is some(skims) {
-    door.write(1, 0, "{skims} skims in a row!", good)
-  } else if hint(trip) is some(text) {
-    door.write(1, 0, text, notice)
+  if trip.message() is some(message) {
+    door.write(1, 0, words_for(message, phase), color_for(message))
   }
 
   paint_tilt(edit door, trip.hand)
-  percent = lift_percent(trip.hand, trip.airspeed())
+  percent = lift_percent(trip.hand.lift(trip.airspeed()))
   door.write(33, 1, "Lift {percent}%", if percent >= 100 { good } else { plain })
   door.write(48, 1, "Air {trip.airspeed()} km/h", plain)
   door.write(65, 1, "Car {trip.car.speed} km/h", faint)
@@ -54,24 +52,34 @@ pub fn paint_door(trip: Trip, phase: Phase, columns: Size, rows: Size) -> Pictur
   door
 }
 
-fn lift_percent(flier: Hand, airspeed: Airspeed) -> Int { flier.lift(airspeed) * 100 / weight }
-
-table stall_advice(phase: Phase) -> Str? {
-  :driving           => "STALLED! Flatten your hand with Space."
-  :paused            => "STALLED! Drive on with P, then flatten your hand with Space."
-  :title or :arrived => none
-}
+fn lift_percent(lift: Int) -> Int { lift * 100 / weight }
 
 table key_help(phase: Phase) -> Str {
   :title or :driving or :paused => "↑/W tilt up   ↓/S tilt down   Space flatten   P pause   Q quit"
   :arrived                      => "Enter new road   R same road   D driver   Q quit"
 }
 
-fn air_to_come(zone: Zone, driver: Driver) -> Text {
+fn words_for(message: Message, phase: Phase) -> Text {
+  match message {
+    :stall if phase is :paused => "STALLED! Drive on with P, then flatten your hand with Space."
+    :stall => "STALLED! Flatten your hand with Space."
+    :cheer(skims) => "{skims} skims in a row!"
+    :sign(zone, driver) => sign_advice(zone, driver)
+    :truck => "Truck! In its wake, a blast (≈) throws you up and a lull (·) drops you."
+  }
+}
+
+table color_for(message: Message) -> Color {
+  :stall                => alarm
+  :cheer(_)             => good
+  :sign(_, _) or :truck => notice
+}
+
+fn sign_advice(zone: Zone, driver: Driver) -> Text {
   speed = speed_for(driver, zone)
-  level = Hand.new(speed)
+  tilt = level_tilt(speed)
   forecast = "{driver.title} will do {speed} km/h, "
-    + "where {level.tilt * degrees_per_notch}° gives {lift_percent(level, speed)}% lift."
+    + "where {tilt * degrees_per_notch}° gives {lift_percent(lift_at(tilt, speed))}% lift."
 
   match zone {
     :fields => "Open road: {forecast}"
@@ -81,20 +89,6 @@ fn air_to_come(zone: Zone, driver: Driver) -> Text {
     :trucks => "Trucks ahead: {forecast}"
     :home => "Home: the air is about to run out."
   }
-}
-
-// Spells out the sign or the truck that's coming up.
-fn hint(trip: Trip) -> Text? {
-  traveled = trip.car.traveled()
-  if trip.road.sign_in_window(traveled) is some(sign) {
-    return air_to_come(sign.zone, trip.car.choice.driver_at(trip.road, sign))
-  }
-
-  if trip.road.trucks.any(truck => wrist_column < truck.column(traveled) < window_columns) {
-    return "Truck! In its wake, a blast (≈) throws you up and a lull (·) drops you."
-  }
-
-  none
 }
 
 // A scale with a mark for each notch, which shows where flat is and where the stall begins.

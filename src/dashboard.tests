@@ -1,4 +1,5 @@
 import ./driver { Choice }
+import ./hand { Airspeed }
 import ./layouts { find_seed_of_each_layout }
 import ./player { Player, advice_line, name_at_wheel, number_after }
 
@@ -43,7 +44,7 @@ fn read_sign(screen: Str, column: Int) -> List<Text> {
   })
 }
 
-test "each sign shows the speed that Steady goes on to do, and has its hint" {
+test "each sign shows the speed that Steady goes on to do, and has its advice" {
   var player = Player(:driving, seed: each(1..=4)), seen = Set<Zone>()
   for sign in copy player.game.trip.road.signs {
     (title, number, advice) = match sign.zone {
@@ -131,12 +132,13 @@ test "on every layout and with every choice, a sign's advice comes a second earl
     var player = Player(:driving, seed: seed, choice: choice)
     for sign in copy player.game.trip.road.signs {
       player.drive_to_place(sign.place - 79)
-      advice = hint(player.game.trip) else panic("it has no advice")
-      speed_before = player.game.trip.car.speed
+      message = player.game.trip.road_advice() else panic("it has no advice")
+      (advice, speed_before) = (words_for(message, :driving), player.game.trip.car.speed)
       expect advice_line(player.dashboard()) == cheer_or(advice, player.game.trip)
       for _ in 0..25 {
         player.game.tick()
-        expect player.game.trip.car.speed == speed_before and hint(player.game.trip) == advice
+        expect player.game.trip.car.speed == speed_before
+          and player.game.trip.road_advice() == message
       }
 
       expect player.game.phase is :driving
@@ -151,7 +153,7 @@ test "on every layout and with every choice, a sign's advice comes a second earl
       for column in [0, -10] {
         player.drive_to_place(sign.place - column)
         (screen, trip) = (player.dashboard(), player.game.trip)
-        expect hint(trip) == advice and advice_line(screen) == cheer_or(advice, trip)
+        expect trip.road_advice() == message and advice_line(screen) == cheer_or(advice, trip)
         expect advice.contains(
           ": {name_at_wheel(screen)} will do {number_after(screen, "Car")} km/h, "
         )
@@ -171,9 +173,9 @@ fn rise(speed: Airspeed, degrees: Int) -> F64 {
   F64(flier.height - Hand.new(90).height) / F64(hand.steps_per_row)
 }
 
-test "the tilt that a hint gives holds you level better than any other" {
+test "the tilt that a sign's advice gives holds you level better than any other" {
   (who, zone) = (each(Driver.all), each(Zone.fields, :village, :woods, :highway, :trucks))
-  advice = air_to_come(zone, who)
+  advice = sign_advice(zone, who)
   (speed, degrees) = (number_after(advice, "do"), number_after(advice, "where"))
   if who is :steady and zone is not :highway { expect rise(speed, degrees).abs() < 0.75 }
   for other in -9..=36 by 3 {

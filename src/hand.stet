@@ -43,7 +43,7 @@ pub spec fn is_level_tilt(tilt: Int, airspeed: Int) -> Bool {
   }
 }
 
-fn level_tilt(airspeed: Airspeed) -> Tilt {
+pub fn level_tilt(airspeed: Airspeed) -> Tilt {
   var tilt: Tilt = 0
 
   // One more notch is nearer for as long as half a notch more would still be too little.
@@ -96,11 +96,13 @@ pub fn Hand.steer(edit self, move: Move) {
   }
 }
 
+// The lift of a hand that isn't stalled.
+pub fn lift_at(tilt: Tilt, airspeed: Airspeed) -> Int { tilt * airspeed.pow(2) }
+
 pub fn Hand.lift(self, airspeed: Airspeed) -> Int {
   claim result == if @is_stalled { 0 } else { @tilt * airspeed * airspeed }
 
-  if @is_stalled { return 0 }
-  @tilt * airspeed.pow(2)
+  if @is_stalled { 0 } else { lift_at(@tilt, airspeed) }
 }
 
 // In columns, from the wrist to the fingertips.

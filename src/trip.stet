@@ -1,8 +1,9 @@
-// One drive, a tick at a time. This module knows nothing about the screen or the clock.
+// One drive, a tick at a time, and which message the player gets at each moment of it. This module
+// has no clock, and leaves all wording and painting to others.
 import ./car { Car, has_cause_in_view, has_driven_one_tick }
-import ./driver { Choice, speed_for }
+import ./driver { Choice, Driver, speed_for }
 import ./hand { Airspeed, Hand, Move, is_level_tilt, is_steered }
-import ./road { Road, is_gust_at_wrist }
+import ./road { Road, Zone, is_gust_at_wrist, window_columns, wrist_column }
 import ./route
 import ./scenery { are_in_order }
 import ./score { Scorecard, are_marks_in_step, is_hand_counted, is_last_result_kept, has_seen_hand }
@@ -13,13 +14,27 @@ const ticks_per_second = 25
 const shortest_cheered_run = 3
 const cheer_ticks = 2 * ticks_per_second
 
+// What the advice line can be about.
+pub type Message =
+  | stall
+  | cheer(Int)          // for a run of this length
+  | sign(Zone, Driver)  // and who will obey it
+  | truck
+
+// A sign's advice has to be up for an unbroken second before the speed changes. This is how that
+// stands for the sign in the window, or else for the next one.
+type Warning =
+  | owed(Int)  // for this many more ticks
+  | given
+  | missed  // The speed changed first, as it can during a stall.
+
 pub type Trip {
   pub readonly road: Road,
   pub readonly card: Scorecard,
   pub readonly car: Car,
   pub readonly hand: Hand,
   last_scored_tick: Int = 0,
-  advice_ticks_owed: Int = ticks_per_second,  // of the second that a sign's advice has to be up
+  warning: Warning = :owed(ticks_per_second),
 }
   // No object is skipped, and none is scored before the hand has passed the whole of it.
   claim are_marks_in_step(@card.targets, @car.traveled())
@@ -63,19 +78,46 @@ pub fn Trip.airspeed(self) -> Airspeed {
 
 pub fn Trip.is_over(self) -> Bool { @car.speed == 0 }
 
-// A sign's advice has to be up for a second before the speed changes, and this is its last chance.
-fn Trip.is_advice_due(self) -> Bool {
-  @advice_ticks_owed > 0 and @car.will_heed_sign_within(ticks_per_second, @road)
+// Decides who gets the advice line. The dashboard paints this, and a sign's warning is timed by it.
+pub fn Trip.message(self) -> Message? {
+  // A stall comes first, and then a cheer.
+  claim (result is some(:stall)) == (@hand.is_stalled and @car.speed > 0)
+  claim if result is some(:cheer(skims)) { @cheer() == skims }
+  claim if @cheer() is some(skims) and not @hand.is_stalled { result == Message.cheer(skims) }
+
+  if @hand.is_stalled and not @is_over() { return :stall }
+  if @cheer() is some(skims) { return :cheer(skims) }
+  @road_advice()
 }
 
-// Returns what will be owed once the advice line has stayed as it is for one more tick.
-fn Trip.next_advice_ticks_owed(self) -> Int {
-  if @road.sign_in_window(@car.traveled()) is none { return ticks_per_second }
-  if @advice_ticks_owed == 0 or @car.will_heed_sign_within(1, @road) { return 0 }
+// Returns the message about the sign or the truck that's coming up, even if another one covers it.
+pub fn Trip.road_advice(self) -> Message? {
+  traveled = @car.traveled()
+  if @road.sign_in_window(traveled) is some(sign) {
+    return :sign(sign.zone, @car.choice.driver_at(@road, sign))
+  }
 
-  // The second has to be unbroken, so it starts again whenever the advice is covered.
-  is_covered = @hand.is_stalled or @cheer() is not none
-  if is_covered { ticks_per_second } else { @advice_ticks_owed - 1 }
+  if @road.trucks.any(truck => wrist_column < truck.column(traveled) < window_columns) {
+    return :truck
+  }
+
+  none
+}
+
+// Returns how the warning will stand once the present message has been up for one more tick.
+fn Trip.next_warning(self) -> Warning {
+  if @road.sign_in_window(@car.traveled()) is none { return :owed(ticks_per_second) }
+  :owed(ticks) = @warning else return @warning
+
+  // The second starts again whenever another message covers the sign's.
+  ticks_left = if @message() is some(:sign(_, _)) { ticks - 1 } else { ticks_per_second }
+  if ticks_left == 0 { return :given }
+  if @car.will_heed_sign_within(1, @road) { :missed } else { :owed(ticks_left) }
+}
+
+// This is the last chance to give a sign's warning, so a cheer has to give way to it.
+fn Trip.is_warning_due(self) -> Bool {
+  @warning is :owed(_) and @car.will_heed_sign_within(ticks_per_second, @road)
 }
 
 // Returns the length of the run, while its last skim is being cheered.
@@ -91,7 +133,7 @@ pub fn Trip.cheer(self) -> Int? {
 
   if @is_over() or @car.ticks - @last_scored_tick >= cheer_ticks { return none }
   length = @card.run_length()
-  if length < shortest_cheered_run or @is_advice_due() { none } else { length }
+  if length < shortest_cheered_run or @is_warning_due() { none } else { length }
 }
 
 // The wrist has turned, and every object has seen where that left the fingers. Nothing else has
@@ -100,7 +142,7 @@ pub spec fn is_one_move_later(before: Trip, after: Trip, move: Move) -> Bool {
   after.road == before.road
     and after.car == before.car
     and after.last_scored_tick == before.last_scored_tick
-    and after.advice_ticks_owed == before.advice_ticks_owed
+    and after.warning == before.warning
     and is_steered(before.hand, after.hand, move)
     and has_seen_hand(before.card.targets, after.card.targets, after.hand, after.car.traveled())
 }
@@ -140,7 +182,7 @@ pub fn Trip.tick(edit self) {
 
   claim if @car.speed != old @car.speed { has_cause_in_view(@road, @car.traveled()) }
 
-  @advice_ticks_owed = @next_advice_ticks_owed()
+  @warning = @next_warning()
   @car.drive(@road)
   @hand = @hand.flown(airspeed_of(@car, @road))
 
