@@ -1,5 +1,5 @@
 // A terminal on a link of any speed, for the tests. It has a buffer, as a real one does, and takes
-// output from that only while a test is in `read_for`. So a test that just waits has stopped it.
+// output from that only while a test is in `read_for`. So it has stopped whenever a test isn't.
 import tasks
 
 // The link is read every 10 ms, so 640 bytes each time is 64 KB a second.
@@ -13,16 +13,29 @@ const capacity = 15_360
 // How soon a read or a write that's waiting sees that it can go on.
 const poll_interval = 5ms
 
-pub type Buffer { unread: List<u8> = [], delivered: List<u8> = [], keys: List<u8> = [] }
+pub type Buffer {
+  unread: List<u8> = [],
+  delivered: List<u8> = [],
+  keys: List<u8> = [],
+  is_clogged: Bool = false,
+}
 
 pub fn Buffer.new() -> Buffer { Buffer {} }
 
 fn Buffer.add(edit self, data: [u8]) { @unread.extend(data) }
-fn Buffer.room(self) -> Size { max(capacity - @unread.size, 0) }
+
+fn Buffer.room(self) -> Size {
+  if @is_clogged { 0 } else { max(capacity - @unread.size, 0) }
+}
+
 fn Buffer.output(self) -> Text { @delivered.utf8_lossy() }
 fn Buffer.written(self) -> Text { concat([@delivered, @unread]).utf8_lossy() }
 
+// Leaves no room in the buffer until it's next read, so that a stop holds up the very next write.
+fn Buffer.clog(edit self) { @is_clogged = true }
+
 fn Buffer.deliver(edit self, max_bytes: Size) {
+  @is_clogged = false
   count = min(max_bytes, @unread.size)
   @delivered.extend(@unread[..count])
   @unread.remove_range(0, count)
@@ -36,7 +49,7 @@ fn Buffer.take_keys(edit self, max_bytes: Int) -> List<u8> {
 }
 
 // `output` is all that has reached the player, and `written` has what's in the buffer too.
-pub shared port Link = Buffer { add, room, output, written, deliver, press, take_keys }
+pub shared port Link = Buffer { add, room, output, written, clog, deliver, press, take_keys }
 
 pub fn read_for(time: Duration, bytes_per_read: Size) {
   start = Clock.monotonic()
@@ -45,6 +58,8 @@ pub fn read_for(time: Duration, bytes_per_read: Size) {
     _ = tasks.sleep(start + read_interval * count - Clock.monotonic())
   }
 }
+
+pub fn stop_for(time: Duration) { _ = tasks.sleep(time) }
 
 // The program's end of the link.
 pub data NearEnd {}

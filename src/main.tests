@@ -4,10 +4,10 @@ import sockets { FakeSignals }
 import system { FakeEnv, FakeLog, FakeStdin, FakeStdout }
 import tasks
 import unix { FakeTerminal }
-import extra/tui
 import ./app { App, Phase }
 import ./driver { Choice }
-import ./link { Link, fast, read_for, slow }
+import ./link { Link, fast, read_for, slow, stop_for }
+import ./output { leave_screen, redraw_end, redraw_start, screen_from }
 import ./player { Key, Player }
 
 with Env = FakeEnv.new(),
@@ -58,16 +58,6 @@ test "an unknown driver is refused with all four names, and the screen is left a
   )
 }
 
-const leave_screen = "\x1b[?1049l"
-
-// Returns what was on the screen just before the program last gave the terminal back.
-fn last_screen() -> Text {
-  var pane = tui.Pane.new(80, 24, 0)
-  pieces = Stdout.out.utf8_lossy().split_text(leave_screen).list()
-  _ = pane.push(pieces[..pieces.size - 1].join(leave_screen).bytes)
-  pane.frame(0).text()
-}
-
 test "--seed drives that road, at 25 ticks a second" {
   run_as_written()
   seed = each(5, 6)
@@ -78,7 +68,7 @@ test "--seed drives that road, at 25 ticks a second" {
 
   var player = Player(:driving, seed: seed)
   player.wait(50)
-  expect last_screen() == player.screen()
+  expect screen_from(Stdout.out) == player.screen()
 }
 
 test "--driver chooses who drives" {
@@ -96,7 +86,7 @@ test "--driver chooses who drives" {
 
   var player = Player(:driving, choice: choice)
   player.wait(50)
-  expect last_screen() == player.screen()
+  expect screen_from(Stdout.out) == player.screen()
 }
 
 test "the real terminal's size is what pauses the trip" {
@@ -108,35 +98,20 @@ test "the real terminal's size is what pauses the trip" {
   }
 
   Stdin.after(4s, "q")
-  expect main() == 0 and last_screen().contains("PAUSED")
-}
-
-// A terminal that takes no output between these times, as when a connection hangs.
-type Hanging { from: MonotonicTime, until: MonotonicTime }
-
-Hanging is Stdout {
-  fn write(self, data: [u8]) { Stdout.write(data) }
-  fn flush(self) -> Stdout.flush { Stdout.flush() }
-
-  fn write_unbuffered(self, data: [u8], more_ms: Int) -> Stdout.write_unbuffered {
-    now = Clock.monotonic()
-    if @from <= now < @until and tasks.sleep(@until - now) is :timed_out { return :timed_out }
-    Stdout.write_unbuffered(data, more_ms)
-  }
-}
-
-fn run_with_hang(from: Duration, until: Duration) {
-  start = Clock.monotonic()
-  with Stdout = Hanging { from: start + from, until: start + until } { expect main() == 0 }
+  expect main() == 0 and screen_from(Stdout.out).contains("PAUSED")
 }
 
 test "the trip pauses while the terminal is frozen" {
-  run_as_written()
-  Env.arguments = ["--seed", "1"]
-  Stdin.after(1s, " ")
-  Stdin.after(43s, "q")
-  run_with_hang(from: 2s, until: 42s)
-  expect last_screen().contains("Car 90 km/h") and last_screen().contains("PAUSED")
+  game = play_on_link((80, 24), is_steady: false, () => {
+    read_for(1s, fast)
+    Link.clog()
+    stop_for(40s)
+    read_for(1s, fast)
+    screen = screen_from(Link.output())
+    expect screen.contains("Car 90 km/h") and screen.contains("PAUSED")
+  })
+
+  expect game.trip.car.ticks <= 26
 }
 
 type Ticks = Int where 1 <= it <= 40
@@ -148,36 +123,48 @@ test "after any freeze the trip is paused just where it froze, whatever was pres
   tenths: Tenths,
   keys: Keys,
 ) {
-  run_as_written()
-  from = 1s + 40ms * ticks - 20ms
-  until = from + 1s + 100ms * tenths
-  Env.arguments = ["--seed", "1"]
-  Stdin.after(1s, " ")
-  for i, key in keys { Stdin.after(from + 600ms + 60ms * i, key.bytes) }
-  Stdin.after(until + 1s, "q")
-  run_with_hang(from, until)
+  _ = play_on_link((80, 24), is_steady: false, () => {
+    read_for(40ms * ticks - 20ms, fast)
+    Link.clog()
+    stop_for(600ms)
+    for key in keys {
+      Link.press(key.bytes)
+      stop_for(60ms)
+    }
 
-  var player = Player(:driving)
+    stop_for(400ms - 60ms * keys.size + 100ms * tenths)
+    read_for(1s, fast)
+  })
+
+  var player = Player(:driving, seed: 5)
   player.wait(ticks)
-  expect last_screen() == player.press("p")
+  expect screen_from(Link.output()) == player.press("p")
 }
 
-test "a terminal that's only slow doesn't pause the trip, or lose a key" {
-  run_as_written()
-  Stdin.after(1s, " ")
-  Stdin.after(2200ms, "w")
-  Stdin.after(3s, "q")
-  run_with_hang(from: 2s, until: 2300ms)
-  expect last_screen().contains("Tilt 9°") and not last_screen().contains("PAUSED")
+test "a stop that's too brief to be a freeze doesn't pause the trip, or lose a key" {
+  _ = play_on_link((80, 24), is_steady: false, () => {
+    read_for(1s, fast)
+    Link.clog()
+    stop_for(200ms)
+    Link.press("w")
+    stop_for(100ms)
+    read_for(700ms, fast)
+  })
+
+  expect screen_from(Link.output()).contains("Tilt 9°") and pause_count() == 0
 }
 
 test "after a freeze, the player can drive on" {
-  run_as_written()
-  Stdin.after(1s, " ")
-  Stdin.after(5s, "p")
-  Stdin.after(6s, "q")
-  run_with_hang(from: 2s, until: 4s)
-  expect not last_screen().contains("PAUSED")
+  _ = play_on_link((80, 24), is_steady: false, () => {
+    read_for(1s, fast)
+    Link.clog()
+    stop_for(2s)
+    read_for(1s, fast)
+    Link.press("p")
+    read_for(1s, fast)
+  })
+
+  expect not screen_from(Link.output()).contains("PAUSED") and pause_count() == 1
 }
 
 const ctrl_z = "\x1a"
@@ -206,12 +193,13 @@ test "a running trip comes back from Ctrl-Z paused, just where it stopped" {
   Stdin.after(6020ms, ctrl_z)
   Stdin.after(16s, "q")
   expect main() == 0
-  expect last_screen().contains("PAUSED")
-  expect last_screen().contains("Score 100 ") and last_screen().contains("Last: +100")
+  expect screen_from(Stdout.out).contains("PAUSED")
+  expect screen_from(Stdout.out).contains("Score 100 ")
+    and screen_from(Stdout.out).contains("Last: +100")
 
   var player = Player(:driving)
   player.wait(125)
-  expect last_screen() == player.press("p")
+  expect screen_from(Stdout.out) == player.press("p")
 }
 
 test "after Ctrl-Z and P, the trip ends on the score that it would have had" {
@@ -222,7 +210,7 @@ test "after Ctrl-Z and P, the trip ends on the score that it would have had" {
   Stdin.after(6020ms, ctrl_z)
   Stdin.after(16s, "p")
   Stdin.after(200s, "q")
-  expect main() == 0 and last_screen().contains("You scored 885 of")
+  expect main() == 0 and screen_from(Stdout.out).contains("You scored 885 of")
 }
 
 test "the title, a pause and the results come back from Ctrl-Z as they were" {
@@ -232,7 +220,7 @@ test "the title, a pause and the results come back from Ctrl-Z as they were" {
   Stdin.after(1s, ctrl_z)
   Stdin.after(11s, "q")
   expect run_on_screen(edit player.game) is :quit and stop_count() == 1
-  expect last_screen() == before
+  expect screen_from(Stdout.out) == before
 }
 
 type Absence = stop(Text) | shrink(Duration)
@@ -265,9 +253,10 @@ test "however the player loses sight of a trip, and however briefly, it waits ju
 }
 
 // Reads road 5's title in full, sets off, runs `script` at the far end of the link, and quits.
-fn play_on_link(size: (Int, Int), script: concurrent fn()) -> App {
+// Unless the link `is_steady`, the simulation may end any wait a little late.
+fn play_on_link(size: (Int, Int), is_steady: Bool = true, script: concurrent fn()) -> App {
   run_as_written()
-  sim.set_max_delay(0ms)  // Otherwise the link wouldn't be steady.
+  if is_steady { sim.set_max_delay(0ms) }
   (Terminal.columns, Terminal.rows) = size
   Env.vars["TERM"] = "xterm-256color"  // Colors are most of a picture's bytes.
   var game = App.new(5, :steady)
@@ -289,18 +278,8 @@ fn play_on_link(size: (Int, Int), script: concurrent fn()) -> App {
   game
 }
 
-// What the player at the far end of the link sees now.
-fn far_screen() -> Text {
-  var pane = tui.Pane.new(Terminal.columns, Terminal.rows, 0)
-  _ = pane.push(Link.output().bytes)
-  pane.frame(0).text()
-}
-
 // Nothing moves in a pause, so its card is sent just once.
 fn pause_count() -> Int { Link.output().count("PAUSED") }
-
-const picture_start = "\x1b[?2026h"
-const picture_end = "\x1b[?2026l"
 
 test "at 400 by 110, 64 KB a second doesn't pause the trip in two minutes, and it gets on" {
   set_time_limit(480s)
@@ -314,15 +293,15 @@ test "at 400 by 110 and 64 KB a second, the keys work as usual" {
     read_for(5s, slow)
     Link.press("w")
     read_for(2s, slow)
-    expect far_screen().contains("Tilt 9°") and pause_count() == 0
+    expect screen_from(Link.output()).contains("Tilt 9°") and pause_count() == 0
 
     Link.press("p")
     read_for(2s, slow)
-    expect far_screen().contains("PAUSED")
+    expect screen_from(Link.output()).contains("PAUSED")
 
     Link.press("p")
     read_for(20s, slow)
-    expect not far_screen().contains("PAUSED") and pause_count() == 1
+    expect not screen_from(Link.output()).contains("PAUSED") and pause_count() == 1
   })
 }
 
@@ -330,13 +309,13 @@ test "a slow link that stops partway through a picture pauses the trip, and take
   _ = play_on_link((400, 110), () => {
     read_for(3s, slow)
     expect pause_count() == 0
-    expect Link.output().count(picture_start) > Link.output().count(picture_end)
+    expect Link.output().count(redraw_start) > Link.output().count(redraw_end)
 
-    _ = tasks.sleep(5s)
+    stop_for(5s)
     Link.press("w")
-    _ = tasks.sleep(5s)
+    stop_for(5s)
     read_for(3s, slow)
-    screen = far_screen()
+    screen = screen_from(Link.output())
     expect screen.contains("PAUSED") and screen.contains("Tilt 6°") and screen.contains("Score 0 ")
   })
 }
@@ -345,13 +324,13 @@ test "at 200 by 50, a slow link that stops for three seconds pauses the trip onc
   set_time_limit(120s)
   _ = play_on_link((200, 50), () => {
     read_for(3s, slow)
-    _ = tasks.sleep(3s)
+    stop_for(3s)
     read_for(10s, slow)
-    expect far_screen().contains("PAUSED") and pause_count() == 1
+    expect screen_from(Link.output()).contains("PAUSED") and pause_count() == 1
 
     Link.press("p")
     read_for(1m, slow)
-    expect not far_screen().contains("PAUSED") and pause_count() == 1
+    expect not screen_from(Link.output()).contains("PAUSED") and pause_count() == 1
   })
 }
 
@@ -387,19 +366,20 @@ test "a link that keeps going never pauses the trip, loses a key or skips a tick
 ) {
   game = play_on_link((columns, 24), () => {
     for spell in spells {
-      if spell is :hiccup { _ = tasks.sleep(300ms) }
+      if spell is :hiccup { stop_for(300ms) }
       if spell is :tilt { Link.press("w") }
       read_for(250ms, bytes_per_read)
     }
 
     read_for(4s, bytes_per_read)
-    expect far_screen().contains("Tilt {6 + 3 * spells.count(spell => spell is :tilt)}°")
+    expect screen_from(Link.output())
+      .contains("Tilt {6 + 3 * spells.count(spell => spell is :tilt)}°")
   })
 
   expect pause_count() == 0 and game.phase is :driving
 
   // The title and setting off have a picture each too, but a tick that comes with the Q has none.
-  expect 3 <= game.trip.car.ticks <= Link.written().count(picture_start) - 2 + 1
+  expect 3 <= game.trip.car.ticks <= Link.written().count(redraw_start) - 2 + 1
 }
 
 type Hundredths = Int where 1 <= it <= 150
@@ -411,23 +391,23 @@ test "however slow a link was, once it stops the trip waits where it was, whatev
 ) {
   game = play_on_link((columns, 24), () => {
     read_for(10ms * hundredths, slow)
-    _ = tasks.sleep(1s)
+    stop_for(1s)
     Link.press(key.bytes)
-    _ = tasks.sleep(1s)
-    pictures_begun = Link.written().count(picture_start)
+    stop_for(1s)
+    pictures_begun = Link.written().count(redraw_start)
 
     // A hung connection holds keys up too, until just after it's back.
     read_for(200ms, slow)
     Link.press("p")
     read_for(4s, slow)
-    expect far_screen().contains("PAUSED") and pause_count() == 1
+    expect screen_from(Link.output()).contains("PAUSED") and pause_count() == 1
 
     // At most one more picture was waiting, and then comes the pause's.
-    expect Link.output().count(picture_start) <= pictures_begun + 2
+    expect Link.output().count(redraw_start) <= pictures_begun + 2
   })
 
   // Each tick has a picture, as do the title, setting off and the pause.
-  expect game.phase is :paused and game.trip.car.ticks <= Link.written().count(picture_start) - 3
+  expect game.phase is :paused and game.trip.car.ticks <= Link.written().count(redraw_start) - 3
   var player = Player(:driving, seed: 5)
   player.drive_to_time(40ms * game.trip.car.ticks)
   expect game.trip == player.game.trip
@@ -436,11 +416,11 @@ test "however slow a link was, once it stops the trip waits where it was, whatev
 test "a P that was held up by a freeze doesn't drive on, however long the pause takes to send" {
   game = play_on_link((each(400, 2_000), 24), () => {
     read_for(1s, slow)
-    _ = tasks.sleep(2s)
+    stop_for(2s)
 
     // The key arrives as the pause's picture begins.
-    begun = Link.written().count(picture_start)
-    while Link.written().count(picture_start) == begun { read_for(10ms, slow) }
+    begun = Link.written().count(redraw_start)
+    while Link.written().count(redraw_start) == begun { read_for(10ms, slow) }
     Link.press("p")
     read_for(3s, slow)
   })
@@ -455,8 +435,8 @@ test "a signal partway through a picture lets it finish, and the terminal is put
   Signals.after(100ms, :term)
   with Stdin, Stdout = link.NearEnd {} { _ = tasks.all(() => main(), () => read_for(4s, slow)) }
 
-  (picture, after) = Link.output().cut_text(picture_end)
-  expect picture.contains("HAND OUT THE WINDOW") and Link.output().count(picture_start) == 1
+  (picture, after) = Link.output().cut_text(redraw_end)
+  expect picture.contains("HAND OUT THE WINDOW") and Link.output().count(redraw_start) == 1
   expect after?.ends_with(leave_screen) == true and Signals.exit_signal == :term
 }
 
