@@ -1,6 +1,14 @@
 // A terminal on a link of any speed, for the tests. It has a buffer, as a real one does, and takes
 // output from that only while a test is in `read_for`. So it has stopped whenever a test isn't.
+import sim
+import system { FakeEnv }
 import tasks
+import unix { FakeTerminal }
+import ./app { App }
+import ./main as program
+
+// A file whose tests call `play_on_link` has to provide these too.
+with Env = FakeEnv.new(), Link = Buffer.new(), Terminal = FakeTerminal.new()
 
 // The link is read every 10 ms, so 640 bytes each time is 64 KB a second.
 const read_interval = 10ms
@@ -60,6 +68,42 @@ pub fn read_for(time: Duration, bytes_per_read: Size) {
 }
 
 pub fn stop_for(time: Duration) { _ = tasks.sleep(time) }
+
+// Reads road 5's title in full, sets off, runs `script` at the far end of the link, and quits.
+// Unless the link `is_steady`, the simulation may end any wait a little late.
+pub fn play_on_link(size: (Int, Int), is_steady: Bool = true, script: concurrent fn()) -> App {
+  run_as_written()
+  if is_steady { sim.set_max_delay(0ms) }
+  (Terminal.columns, Terminal.rows) = size
+  Env.vars["TERM"] = "xterm-256color"  // Colors are most of a picture's bytes.
+  var game = App.new(5, :steady)
+  with Stdin, Stdout = NearEnd {} {
+    ending = tasks.cancel_when(
+      () => program.run_on_screen(edit game),
+      () => {
+        read_for(1s, fast)
+        Link.press(" ")
+        script()
+        Link.press("q")
+        read_for(1s, fast)
+      },
+    )
+
+    expect ending is :quit
+  }
+
+  game
+}
+
+// Nothing moves in a pause, so its card is sent just once.
+pub fn pause_count() -> Int { Link.output().count("PAUSED") }
+
+// A picture's size goes by the terminal's width. At 64 KB a second, it takes from 0.02 s to a
+// second.
+pub type Columns = Int where 80 <= it <= 1_000
+
+// Of a second.
+pub type Hundredths = Int where 1 <= it <= 150
 
 // The program's end of the link.
 pub data NearEnd {}

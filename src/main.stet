@@ -35,7 +35,7 @@ fn run_view(edit game: App) -> ui.Ending {
 }
 
 // Takes over the terminal, runs the view until it ends, and then puts the terminal back.
-fn run_on_screen(edit game: App) -> ui.Ending {
+pub fn run_on_screen(edit game: App) -> ui.Ending {
   (ending, received) = terminal.full_screen(time_to_stop, screen => {
     with freeze.Frames = freeze.Outbox.new() {
       with Stdout = freeze.Watched { min_columns: window_columns, min_rows: view.screen_rows } {
@@ -49,7 +49,7 @@ fn run_on_screen(edit game: App) -> ui.Ending {
   ending
 }
 
-fn main() -> u8 {
+pub fn main() -> u8 {
   options = cli.read<Options>("hand-out-the-window") catch e { return cli.report(e) }
   var game = App.new(options.seed else route.random_seed(), options.driver)
   ending = run_on_screen(edit game) catch e {
