@@ -20,7 +20,8 @@ table Case     | columns: Int | rows: Int {
 }
 
 fn play(case: Case) {
-  var player = far_end.set_off(case.columns, case.rows)
+  var player = FarEnd(far_end.road_5(), case.columns, case.rows)
+  player.set_off()
   start = Clock.monotonic()
   match case {
     :steady_large | :steady_small => finish(edit player, slow)

@@ -1,4 +1,5 @@
-// A player at the far end of a link, who runs the built program, PROGRAM, on a real terminal.
+// A player at the far end of a link, who runs a command on a real terminal and reads its screen.
+// The scripts all start the built program, PROGRAM, through this.
 import exec
 import net
 import tasks
@@ -11,8 +12,11 @@ pub const fast = 1_000_000
 
 pub type FarEnd { child: exec.Child, terminal: net.ConnId, screen: tui.Pane }
 
-// Reads road 5's title in full, and presses Space.
-pub fn set_off(columns: tui.Dimension, rows: tui.Dimension) -> FarEnd {
+pub fn FarEnd.new(
+  command: exec.Command,
+  columns: tui.Dimension = 80,
+  rows: tui.Dimension = 24,
+) -> FarEnd {
   options = exec.Start {
     input: :terminal,
     output: :terminal,
@@ -22,16 +26,24 @@ pub fn set_off(columns: tui.Dimension, rows: tui.Dimension) -> FarEnd {
     input_permit: exec.any_input(),
   }
 
-  // Colors are most of a picture's bytes.
-  command =
-    exec.any_program("sh", ["-c", "NO_COLOR= TERM=xterm-256color exec \"$PROGRAM\" --seed 5"])
   :started(child) = exec.start(command, options) else panic("it didn't start")
   terminal = Exec.stream(child, :input) else panic("it has no terminal")
-  var player = FarEnd { child, terminal, screen: tui.Pane.new(columns, rows, 0) }
-  player.wait_for("Tilt 6°", 10s, fast)
-  player.read_for(500ms, fast)
-  player.press(" ")
-  player
+  FarEnd { child, terminal, screen: tui.Pane.new(columns, rows, 0) }
+}
+
+// For a shell. Colors are most of a picture's bytes.
+pub const in_color = "NO_COLOR= TERM=xterm-256color"
+
+pub fn road_5() -> exec.Command {
+  exec.any_program("sh", ["-c", "{in_color} exec \"$PROGRAM\" --seed 5"])
+}
+
+// Reads the title in full, and presses Space.
+pub fn FarEnd.set_off(edit self) {
+  @wait_for("HAND OUT THE WINDOW")
+  @wait_for("Tilt 6°")
+  @read_for(500ms, fast)
+  @press(" ")
 }
 
 pub fn FarEnd.press(self, keys: Str) { @terminal.add(keys.bytes) }
@@ -56,10 +68,13 @@ pub fn FarEnd.read_for(edit self, time: Duration, bytes_per_read: Int) {
   }
 }
 
-pub fn FarEnd.wait_for(edit self, text: Str, limit: Duration, bytes_per_read: Int) {
+pub fn FarEnd.wait_for(edit self, text: Str, limit: Duration = 10s, bytes_per_read: Int = fast) {
   start = Clock.monotonic()
   while not @shows(text) {
-    if Clock.monotonic() - start > limit { panic("it didn't show {text} within {limit}") }
+    if Clock.monotonic() - start > limit {
+      panic("it didn't show {text} within {limit}, but {@screen.frame(0).text()}")
+    }
+
     @read_for(200ms, bytes_per_read)
   }
 }
@@ -72,6 +87,11 @@ pub fn FarEnd.drive_for(edit self, time: Duration) {
 
 pub fn FarEnd.quit(edit self) {
   @press("q")
+  @wait_for_clean_end()
+}
+
+pub fn FarEnd.wait_for_clean_end(edit self) {
+  // Read to the end, since it can't end while the terminal's buffer is full.
   while tasks.limit_waits(10s, () => @terminal.next()) is not none {}
   if not exec.wait_for_end(@child) is :exited(0) { panic("it didn't end cleanly") }
 }

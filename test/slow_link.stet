@@ -1,9 +1,10 @@
 // Plays in a huge terminal at 64 KB a second, where a picture takes a second to send.
 import tasks
-import ./far_end { slow }
+import ./far_end { FarEnd, slow }
 
 fn main() {
-  var player = far_end.set_off(1_000, 300)
+  var player = FarEnd(far_end.road_5(), 1_000, 300)
+  player.set_off()
   player.drive_for(3s)
   player.press("w")
   player.wait_for("Tilt 9°", 10s, slow)
