@@ -13,8 +13,9 @@ with Env = FakeEnv.new(),
   Stdout, Console = FakeStdout.new(),
   Terminal = FakeTerminal.new()
 
-test "a seed that isn't a number is refused" {
-  Env.arguments = ["--seed", "x"]
+test "a seed that's missing, too large or not a number is refused, and so is a bare word" {
+  line = each("--seed x", "--seed", "--seed 99999999999999999999", "extra")
+  Env.arguments = line.words().map(word => copy word)
   expect main() == 2 and Terminal.mode is :normal
 }
 

@@ -1,6 +1,6 @@
 // Types into the built program, PROGRAM, on a terminal of its own, and checks what it draws.
 //
-// Keep this to starting, a key or two, Ctrl-Z and quitting. Test whole screens with a ui.Session.
+// Keep this to the help, a key or two, Ctrl-Z and quitting. Test whole screens with a ui.Session.
 import exec
 import settings
 import ./far_end { FarEnd }
@@ -36,7 +36,18 @@ fn stop_and_come_back() {
   player.quit()
 }
 
+// `--help` ends the process from inside main, which would end a test in src/ too.
+fn ask_for_help() {
+  var player = FarEnd(exec.any_program("sh", ["-c", "exec \"$PROGRAM\" --help"]))
+  for words in ["--seed N", "--driver NAME", "dawdler", "steady", "leadfoot", "relay"] {
+    player.wait_for(words)
+  }
+
+  player.wait_for_clean_end()
+}
+
 fn main() {
+  ask_for_help()
   fly_and_quit()
   stop_and_come_back()
 }
