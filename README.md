@@ -135,6 +135,6 @@ painted, or of which key does what. A tick is one step of the game, and there ar
 ## The code
 In src/, `hand`, `driver`, `car`, `road`, `score`, `trip` and `app` have the rules, and `route` and
 `scenery` make the world. `scene`, `dashboard` and `cards` paint on a `picture`, and `view` has the
-keys. `freeze` notices a terminal that's still taking a picture, or has stopped taking output. The
-tests share a `player`, who presses keys and reads the screen, a `pilot`, who flies, `layouts`,
+keys. `watch` notices a terminal that's still taking a redraw, has stopped taking output, or gets
+too small during a redraw. The tests share a `player`, who presses keys and reads the screen, a `pilot`, who flies, `layouts`,
 which finds the 48 roads, and `link`, a terminal of any speed.

@@ -42,7 +42,7 @@ test "it says so if there's no terminal" {
   expect program.main() == 1 and Log.lines.any(line => line.contains("can't use the terminal"))
 }
 
-test "a signal partway through a picture lets it finish, and the terminal is put back" {
+test "a signal partway through a redraw lets it finish, and the terminal is put back" {
   run_as_written()
   Env.vars["TERM"] = "xterm-256color"
   Terminal.columns = 1_000
@@ -51,7 +51,7 @@ test "a signal partway through a picture lets it finish, and the terminal is put
     _ = tasks.all(() => program.main(), () => read_for(4s, slow))
   }
 
-  (picture, after) = Link.output().cut_text(redraw_end)
-  expect picture.contains("HAND OUT THE WINDOW") and Link.output().count(redraw_start) == 1
+  (redraw, after) = Link.output().cut_text(redraw_end)
+  expect redraw.contains("HAND OUT THE WINDOW") and Link.output().count(redraw_start) == 1
   expect after?.ends_with(leave_screen) == true and Signals.exit_signal == :term
 }

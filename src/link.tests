@@ -75,7 +75,7 @@ pub fn play_on_link(size: (Int, Int), is_steady: Bool = true, script: concurrent
   run_as_written()
   if is_steady { sim.set_max_delay(0ms) }
   (Terminal.columns, Terminal.rows) = size
-  Env.vars["TERM"] = "xterm-256color"  // Colors are most of a picture's bytes.
+  Env.vars["TERM"] = "xterm-256color"  // Colors are most of a redraw's bytes.
   var game = App.new(5, :steady)
   with Stdin, Stdout = NearEnd {} {
     ending = tasks.cancel_when(
@@ -98,7 +98,7 @@ pub fn play_on_link(size: (Int, Int), is_steady: Bool = true, script: concurrent
 // Nothing moves in a pause, so its card is sent just once.
 pub fn pause_count() -> Int { Link.output().count("PAUSED") }
 
-// A picture's size goes by the terminal's width. At 64 KB a second, it takes from 0.02 s to a
+// A redraw's size goes by the terminal's width. At 64 KB a second, it takes from 0.02 s to a
 // second.
 pub type Columns = Int where 80 <= it <= 1_000
 

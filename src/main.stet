@@ -8,10 +8,9 @@ import terminal
 import extra/term_ui as ui
 import ./app { App }
 import ./driver { Choice }
-import ./freeze
-import ./road { window_columns }
 import ./route
 import ./view
+import ./watch { SharedWatch, Watch, WatchedStdout }
 
 // The view's claims on when the trip moves cover the whole program.
 claim never uses App.tick except [view.show]
@@ -30,15 +29,15 @@ const time_to_stop = 5s
 fn run_view(edit game: App) -> ui.Ending {
   options = ui.Options { uses_mouse: false }
   ui.run(edit game, options, (edit draft, edit provider) => with ui.View = edit provider {
-    view.show(edit draft, ScreenIo.size(), freeze.flow())
+    view.show(edit draft, ScreenIo.size(), watch.status())
   })
 }
 
 // Takes over the terminal, runs the view until it ends, and then puts the terminal back.
 pub fn run_on_screen(edit game: App) -> ui.Ending {
   (ending, received) = terminal.full_screen(time_to_stop, screen => {
-    with freeze.Frames = freeze.Outbox.new() {
-      with Stdout = freeze.Watched { min_columns: window_columns, min_rows: view.screen_rows } {
+    with SharedWatch = Watch.new() {
+      with Stdout = WatchedStdout { has_room: view.has_room } {
         with ScreenIo = screen.io() { run_view(edit game) }
       }
     }

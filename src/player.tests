@@ -40,7 +40,7 @@ pub fn Player.frame(edit self) -> Frame {
   edit game = @game
   size = @size
   @session.render((edit provider) => with ui.View = edit provider {
-    view.show(edit game, size, flow: :caught_up)
+    view.show(edit game, size, status: :caught_up)
   })
 }
 

@@ -58,7 +58,7 @@ type Spell = steady | hiccup | tilt
 type Spells = List<Spell> where it.size <= 4
 type BytesPerRead = Int where slow <= it <= 2 * slow
 
-test "a link that keeps going never pauses the trip, loses a key or skips a tick's picture" (
+test "a link that keeps going never pauses the trip, loses a key or skips a tick's redraw" (
   columns: Columns,
   bytes_per_read: BytesPerRead,
   spells: Spells,
@@ -77,11 +77,11 @@ test "a link that keeps going never pauses the trip, loses a key or skips a tick
 
   expect pause_count() == 0 and game.phase is :driving
 
-  // The title and setting off have a picture each too, but a tick that comes with the Q has none.
+  // The title and setting off have a redraw each too, but a tick that comes with the Q has none.
   expect 3 <= game.trip.car.ticks <= Link.written().count(redraw_start) - 2 + 1
 }
 
-test "a terminal that's briefly too small pauses the trip, even in the middle of a slow picture" (
+test "a terminal that's briefly too small pauses the trip, even in the middle of a slow redraw" (
   columns: Columns,
   hundredths: Hundredths,
 ) {

@@ -80,7 +80,7 @@ test "after a freeze, the player can drive on" {
   expect not screen_from(Link.output()).contains("PAUSED") and pause_count() == 1
 }
 
-test "a slow link that stops partway through a picture pauses the trip, and takes no key" {
+test "a slow link that stops partway through a redraw pauses the trip, and takes no key" {
   _ = play_on_link((400, 110), () => {
     read_for(3s, slow)
     expect pause_count() == 0
@@ -119,7 +119,7 @@ test "however slow a link was, once it stops the trip waits where it was, whatev
     stop_for(1s)
     Link.press(key.bytes)
     stop_for(1s)
-    pictures_begun = Link.written().count(redraw_start)
+    redraws_begun = Link.written().count(redraw_start)
 
     // A hung connection holds keys up too, until just after it's back.
     read_for(200ms, slow)
@@ -127,11 +127,11 @@ test "however slow a link was, once it stops the trip waits where it was, whatev
     read_for(4s, slow)
     expect screen_from(Link.output()).contains("PAUSED") and pause_count() == 1
 
-    // At most one more picture was waiting, and then comes the pause's.
-    expect Link.output().count(redraw_start) <= pictures_begun + 2
+    // At most one more redraw was waiting, and then comes the pause's.
+    expect Link.output().count(redraw_start) <= redraws_begun + 2
   })
 
-  // Each tick has a picture, as do the title, setting off and the pause.
+  // Each tick has a redraw, as do the title, setting off and the pause.
   expect game.phase is :paused and game.trip.car.ticks <= Link.written().count(redraw_start) - 3
   var player = Player(:driving, seed: 5)
   player.drive_to_time(40ms * game.trip.car.ticks)
@@ -143,7 +143,7 @@ test "a P that was held up by a freeze doesn't drive on, however long the pause 
     read_for(1s, slow)
     stop_for(2s)
 
-    // The key arrives as the pause's picture begins.
+    // The key arrives as the pause's redraw begins.
     begun = Link.written().count(redraw_start)
     while Link.written().count(redraw_start) == begun { read_for(10ms, slow) }
     Link.press("p")

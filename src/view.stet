@@ -4,15 +4,19 @@ import extra/tui { Frame }
 import ./app { App, Phase }
 import ./cards
 import ./dashboard { door_rows, header_rows }
-import ./freeze { Flow }
 import ./hand { Move }
 import ./picture { Picture }
 import ./road { window_columns }
 import ./route
 import ./scene { scene_rows }
 import ./trip { tick_time }
+import ./watch { Status }
 
-pub const screen_rows = header_rows + scene_rows + door_rows
+const screen_rows = header_rows + scene_rows + door_rows
+
+pub fn has_room(columns: Int, rows: Int) -> Bool {
+  columns >= window_columns and rows >= screen_rows
+}
 
 spec fn is_as_left(before: App, after: App) -> Bool {
   after.trip == before.trip
@@ -27,8 +31,8 @@ spec fn is_as_left(before: App, after: App) -> Bool {
 //
 // The terminal's size is passed in because `ui.with_size` gives the last frame's, which would let a
 // tick through just after the terminal shrinks.
-pub fn show(edit game: App, size: (Int, Int), flow: Flow) {
-  spec can_be_seen = size.0 >= 80 and size.1 >= 24 and flow is not :frozen
+pub fn show(edit game: App, size: (Int, Int), status: Status) {
+  spec can_be_seen = size.0 >= 80 and size.1 >= 24 and status is not :frozen
 
   // The trip moves only on a beat of the timer, once, and only while the road shows.
   claim App.tick.calls.size <= 1
@@ -37,8 +41,8 @@ pub fn show(edit game: App, size: (Int, Int), flow: Flow) {
   claim if size.0 >= 80 and size.1 >= 24 { ui.canvas called }
   claim never uses trip.Trip.tick except [App.tick]
 
-  // It never gets ahead of a picture that the terminal is still taking.
-  claim if flow is :busy { App.tick never called }
+  // It never gets ahead of a redraw that the terminal is still taking.
+  claim if status is :busy { App.tick never called }
 
   // Whatever is pressed while the game can't be seen, the player finds it as it was, or paused.
   claim if not can_be_seen { is_as_left(old game, game) }
@@ -54,9 +58,8 @@ pub fn show(edit game: App, size: (Int, Int), flow: Flow) {
     not can_be_seen or is_suspending returned true or pressed_command returned some(:pause)
   }
 
-  (columns, rows) = size
-  has_room = columns >= window_columns and rows >= screen_rows
-  is_visible = not is_suspending() and has_room and flow is not :frozen
+  fits = has_room(size.0, size.1)
+  is_visible = not is_suspending() and fits and status is not :frozen
   if not is_visible { game.pause() }
   if is_letter_pressed('q') { ui.quit() }
 
@@ -64,10 +67,10 @@ pub fn show(edit game: App, size: (Int, Int), flow: Flow) {
   if pressed_command(game.phase) is some(command) and is_visible { obey(edit game, command) }
 
   // The timer stops while the terminal is busy. Ticks would go by unseen, and term_ui would send
-  // their picture next, and so never get to the keys.
-  if game.phase is :driving and flow is :caught_up and ui.every("tick", tick_time) { game.tick() }
+  // their redraw next, and so never get to the keys.
+  if game.phase is :driving and status is :caught_up and ui.every("tick", tick_time) { game.tick() }
 
-  if has_room {
+  if fits {
     ui.canvas((edit frame) => draw(edit frame, game))
   } else {
     ui.text("Make the terminal at least {window_columns} by {screen_rows}, or press Q to quit.")

@@ -31,7 +31,7 @@ pub fn FarEnd.new(
   FarEnd { child, terminal, screen: tui.Pane.new(columns, rows, 0) }
 }
 
-// For a shell. Colors are most of a picture's bytes.
+// For a shell. Colors are most of a redraw's bytes.
 pub const in_color = "NO_COLOR= TERM=xterm-256color"
 
 pub fn road_5() -> exec.Command {

@@ -1,4 +1,4 @@
-// Plays in huge terminals at 64 KB a second, where a picture takes up to a second to send.
+// Plays in huge terminals at 64 KB a second, where a redraw takes up to a second to send.
 import exec
 import tasks
 import ./far_end { FarEnd, slow }
