@@ -15,14 +15,14 @@ pub type Car {
   pub readonly choice: Choice,
   pub readonly driver: Driver,  // who is at the wheel now
   pub readonly speed: Speed,
-  zone: Zone = :fields,    // from the last sign
-  takeover: Sign? = none,  // where the wheel last changed hands
+  zone: Zone = :open_road,  // from the last sign
+  takeover: Sign? = none,   // where the wheel last changed hands
 }
   // Outside a relay, nobody else ever takes the wheel.
   claim if @choice is not :relay { @driver == @choice.first_driver and @takeover is none }
 
 pub fn Car.new(choice: Choice) -> Car {
-  Car { choice, driver: choice.first_driver, speed: speed_for(choice.first_driver, :fields) }
+  Car { choice, driver: choice.first_driver, speed: speed_for(choice.first_driver, :open_road) }
 }
 
 // In columns.

@@ -12,7 +12,7 @@ test "the driver holds the speed on an empty road" {
 }
 
 test "the driver waits for the player to read a sign, and has obeyed it before it's gone" {
-  zones = [Zone.fields, :village, :woods, :highway, :trucks]
+  zones = [Zone.open_road, :village, :bends, :highway, :trucks]
   (who, speeds) = each(
     (Choice.dawdler, [70, 45, 55, 85, 70]),
     (:steady, [90, 50, 70, 110, 90]),
@@ -78,7 +78,7 @@ test "a sign comes before a truck, and signs needn't be listed in order" {
 }
 
 test "in a relay, the wheel changes hands at the sign after each of the first two villages" {
-  zones = [Zone.village, :highway, :woods, :village, :highway, :village, :fields]
+  zones = [Zone.village, :highway, :bends, :village, :highway, :village, :open_road]
   signs = List.filled_by(zones.size, i => Sign { place: 200 * (i + 1), zone: zones[i] })
   road = Road { signs: each(signs, signs.reversed()) }
 

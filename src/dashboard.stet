@@ -82,9 +82,9 @@ fn sign_advice(zone: Zone, driver: Driver) -> Text {
     + "where {tilt * degrees_per_notch}° gives {lift_percent(lift_at(tilt, speed))}% lift."
 
   match zone {
-    :fields => "Open road: {forecast}"
+    :open_road => "Open road: {forecast}"
     :village => "Village: {forecast} Climb early."
-    :woods => "Bends: {forecast}"
+    :bends => "Bends: {forecast}"
     :highway => "Highway: {forecast}"
     :trucks => "Trucks ahead: {forecast}"
     :home => "Home: the air is about to run out."

@@ -48,13 +48,14 @@ test "each sign shows the speed that Steady goes on to do, and has its advice" {
   var player = Player(:driving, seed: each(1..=4)), seen = Set<Zone>()
   for sign in copy player.game.trip.road.signs {
     (title, number, advice) = match sign.zone {
-      :fields => ("OPEN ROAD", "90", "Open road: Steady will do 90 km/h, where 6° gives 108% lift.")
+      :open_road =>
+        ("OPEN ROAD", "90", "Open road: Steady will do 90 km/h, where 6° gives 108% lift.")
       :village => (
         "VILLAGE",
         "50",
         "Village: Steady will do 50 km/h, where 18° gives 100% lift. Climb early.",
       )
-      :woods => ("BENDS", "70", "Bends: Steady will do 70 km/h, where 9° gives 98% lift.")
+      :bends => ("BENDS", "70", "Bends: Steady will do 70 km/h, where 9° gives 98% lift.")
       :highway => ("HIGHWAY", "110", "Highway: Steady will do 110 km/h, where 3° gives 80% lift.")
       :trucks => ("TRUCKS", "90", "Trucks ahead: Steady will do 90 km/h, where 6° gives 108% lift.")
       :home => ("HOME", "STOP", "Home: the air is about to run out.")
@@ -174,7 +175,7 @@ fn rise(speed: Airspeed, degrees: Int) -> F64 {
 }
 
 test "the tilt that a sign's advice gives holds you level better than any other" {
-  (who, zone) = (each(Driver.all), each(Zone.fields, :village, :woods, :highway, :trucks))
+  (who, zone) = (each(Driver.all), each(Zone.open_road, :village, :bends, :highway, :trucks))
   advice = sign_advice(zone, who)
   (speed, degrees) = (number_after(advice, "do"), number_after(advice, "where"))
   if who is :steady and zone is not :highway { expect rise(speed, degrees).abs() < 0.75 }

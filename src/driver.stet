@@ -9,19 +9,19 @@ pub table Driver | title: Str | behind_truck: Speed | overtaking: Speed {
 
 // The speed that a sign brings this driver to, whatever its limit.
 pub table speed_for(driver: Driver, zone: Zone) -> Speed {
-  :dawdler  | :fields or :trucks => 70
-  :dawdler  | :village           => 45
-  :dawdler  | :woods             => 55
-  :dawdler  | :highway           => 85
-  :steady   | :fields or :trucks => 90
-  :steady   | :village           => 50
-  :steady   | :woods             => 70
-  :steady   | :highway           => 110
-  :leadfoot | :fields or :trucks => 120
-  :leadfoot | :village           => 65
-  :leadfoot | :woods             => 90
-  :leadfoot | :highway           => 140
-  _         | :home              => 0
+  :dawdler  | :open_road or :trucks => 70
+  :dawdler  | :village              => 45
+  :dawdler  | :bends                => 55
+  :dawdler  | :highway              => 85
+  :steady   | :open_road or :trucks => 90
+  :steady   | :village              => 50
+  :steady   | :bends                => 70
+  :steady   | :highway              => 110
+  :leadfoot | :open_road or :trucks => 120
+  :leadfoot | :village              => 65
+  :leadfoot | :bends                => 90
+  :leadfoot | :highway              => 140
+  _         | :home                 => 0
 }
 
 // What the player can pick for a trip.
@@ -56,9 +56,9 @@ pub fn Choice.driver_at(self, road: Road, sign: Sign) -> Driver {
 
 spec fn has_speeds(driver: Driver, speeds: [Int]) -> Bool {
   speeds == [
-    speed_for(driver, :fields),
+    speed_for(driver, :open_road),
     speed_for(driver, :village),
-    speed_for(driver, :woods),
+    speed_for(driver, :bends),
     speed_for(driver, :highway),
     driver.behind_truck,
     driver.overtaking,
@@ -71,7 +71,8 @@ pub proof fn the_drivers_are_as_told(driver: Driver, zone: Zone) {
   claim has_speeds(:dawdler, [70, 45, 55, 85, 55, 85])
   claim has_speeds(:steady, [90, 50, 70, 110, 65, 105])
   claim has_speeds(:leadfoot, [120, 65, 90, 140, 70, 135])
-  claim speed_for(driver, :trucks) == speed_for(driver, :fields) and speed_for(driver, :home) == 0
+  claim speed_for(driver, :trucks) == speed_for(driver, :open_road)
+    and speed_for(driver, :home) == 0
   claim speed_for(:steady, zone) == zone.limit
   claim Choice.relay.first_driver is :dawdler
 }

@@ -12,9 +12,9 @@ pub type Speed = Int where 0 <= it <= 140
 
 // What a sign announces.
 pub table Zone | title: Str  | limit: Speed {
-  fields       | "OPEN ROAD" | 90
+  open_road    | "OPEN ROAD" | 90
   village      | "VILLAGE"   | 50
-  woods        | "BENDS"     | 70
+  bends        | "BENDS"     | 70
   highway      | "HIGHWAY"   | 110
   trucks       | "TRUCKS"    | 90
   home         | "HOME"      | 0

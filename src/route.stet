@@ -15,18 +15,18 @@ const truck_lead = 140
 
 // How far a zone runs from its sign, in columns.
 table length(zone: Zone) -> Int {
-  :fields  => 170
-  :village => 120
-  :woods   => 150
-  :highway => 220
-  :trucks  => 240
-  :home    => 0
+  :open_road => 170
+  :village   => 120
+  :bends     => 150
+  :highway   => 220
+  :trucks    => 240
+  :home      => 0
 }
 
 // Three rounds of some countryside and a truck, each of which ends in a village. The last village
 // is home.
 fn plan_zones(edit rng: Rng) -> List<Zone> {
-  var countryside: List<Zone> = [:woods, :highway, :fields], zones = List<Zone>()
+  var countryside: List<Zone> = [:bends, :highway, :open_road], zones = List<Zone>()
   rng.shuffle(edit countryside)
   for zone in countryside {
     zones.extend(
@@ -54,9 +54,9 @@ fn plan_wake(edit rng: Rng) -> [Gust; wake_width] {
 // A kind that's listed twice is twice as likely.
 fn kinds_in(zone: Zone) -> List<Kind> {
   match zone {
-    :fields => [:fence, :fence, :hedge, :cow, :haystack, :barn, :barn, :silo, :oak, :windmill]
+    :open_road => [:fence, :fence, :hedge, :cow, :haystack, :barn, :barn, :silo, :oak, :windmill]
     :village => [:cottage, :cottage, :house, :house, :church, :hedge, :oak]
-    :woods => [:pine, :pine, :oak, :oak, :poplar, :hedge, :cottage]
+    :bends => [:pine, :pine, :oak, :oak, :poplar, :hedge, :cottage]
     :highway => [:fence, :hedge, :warehouse, :warehouse, :poplar, :silo, :windmill]
     :trucks => [:fence, :hedge, :cow, :haystack, :barn, :oak]
     :home => []
@@ -91,7 +91,7 @@ pub fn plan(seed: Int) -> Route {
   claim are_in_order(result.objects)
 
   var rng = random.new(seed), road = Road {}, place = lead_in
-  var objects = plan_objects(edit rng, :fields, first_object, lead_in)
+  var objects = plan_objects(edit rng, :open_road, first_object, lead_in)
   for zone in plan_zones(edit rng) {
     invariant are_in_order(objects)
     invariant every object in objects { object.place + object.kind.width() <= place }

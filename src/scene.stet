@@ -94,8 +94,8 @@ fn paint_lane(edit scene: Picture, steps: Int) {
 // Returns the colors of a sign's letters and of its board.
 table sign_colors(zone: Zone) -> (Color, Color) {
   :village or :home => (160, white)
-  :woods or :trucks => (16, 220)
-  :fields           => (white, 22)
+  :bends or :trucks => (16, 220)
+  :open_road        => (white, 22)
   :highway          => (white, 20)
 }
 

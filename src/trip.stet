@@ -51,7 +51,7 @@ pub fn Trip.new(seed: Int, choice: Choice) -> Trip {
 
   // The first driver is at their speed for the open road, and the hand is level for that speed.
   claim result.car.choice == choice and result.car.driver == choice.first_driver
-  claim result.car.speed == speed_for(choice.first_driver, :fields)
+  claim result.car.speed == speed_for(choice.first_driver, :open_road)
   claim is_level_tilt(result.hand.tilt, result.car.speed) and not result.hand.is_stalled
 
   planned = route.plan(seed)
