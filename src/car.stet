@@ -126,16 +126,17 @@ pub fn Car.drive(edit self, road: Road) {
 
   @steps += @speed
   @ticks += 1
-  var is_taking_over = false
   if sign_to_obey(road, @traveled()) is some(sign) {
     next_driver = @choice.driver_at(road, sign)
     if next_driver != @driver { @takeover = sign }
     (@driver, @zone) = (next_driver, sign.zone)
-    is_taking_over = @takeover == sign
+    @ease_toward(speed_for(@driver, @zone), is_taking_over: @takeover == sign)
+  } else if @speed_for_trucks(road) is some(wanted) {
+    @ease_toward(wanted, is_taking_over: false)
   }
+}
 
-  wanted = @wanted_speed(road) else return
-
+fn Car.ease_toward(edit self, wanted: Speed, is_taking_over: Bool) {
   // 1 km/h in every other tick is firm braking, but leaves time to answer it. At that rate
   // Leadfoot, or a driver who takes over in a village, wouldn't always reach a sign's speed in
   // time.
@@ -162,9 +163,8 @@ pub fn Car.will_heed_sign_within(self, ticks: Int, road: Road) -> Bool {
   false
 }
 
-// Returns none if there's nothing to react to, and then the driver holds the speed.
-fn Car.wanted_speed(self, road: Road) -> Speed? {
-  if sign_to_obey(road, @traveled()) is some(sign) { return speed_for(@driver, sign.zone) }
+// Returns none if there's no truck to react to.
+fn Car.speed_for_trucks(self, road: Road) -> Speed? {
   for truck in road.trucks {
     if speed_near_truck(truck.column(@traveled()), @driver, @zone) is some(speed) { return speed }
   }

@@ -7,16 +7,13 @@ pub table Driver | title: Str | behind_truck: Speed | overtaking: Speed {
   leadfoot       | "Leadfoot" | 70                  | 135
 }
 
-// The speed that a sign brings this driver to, whatever its limit.
+// The speed that a sign brings this driver to. Steady's is exactly its limit.
 pub table speed_for(driver: Driver, zone: Zone) -> Speed {
   :dawdler  | :open_road or :trucks => 70
   :dawdler  | :village              => 45
   :dawdler  | :bends                => 55
   :dawdler  | :highway              => 85
-  :steady   | :open_road or :trucks => 90
-  :steady   | :village              => 50
-  :steady   | :bends                => 70
-  :steady   | :highway              => 110
+  :steady   | _                     => zone.limit
   :leadfoot | :open_road or :trucks => 120
   :leadfoot | :village              => 65
   :leadfoot | :bends                => 90

@@ -8,8 +8,8 @@ import ./route
 import ./scenery { are_in_order }
 import ./score { Scorecard, are_marks_in_step, is_hand_counted, is_last_result_kept, has_seen_hand }
 
-pub const tick_time = 40ms
 const ticks_per_second = 25
+pub const tick_time = 1s / ticks_per_second
 
 const shortest_cheered_run = 3
 const cheer_ticks = 2 * ticks_per_second
