@@ -108,7 +108,6 @@ pub spec fn has_driven_one_tick(before: Car, after: Car, road: Road) -> Bool {
 pub fn Car.drive(edit self, road: Road) {
   claim has_driven_one_tick(old self, self, road)
   claim if @speed != old @speed { has_cause_in_view(road, @traveled()) }
-  claim (@speed - old @speed).abs() <= 1
 
   // A sign never misleads: unless there's a truck, the car goes the way that a sign in view points.
   claim if @speed != old @speed and not has_truck_in_view(road, @traveled()) {

@@ -228,7 +228,8 @@ test "on every layout, no run of skims costs a sign's advice its second before t
   expect cheered_signs >= 48
 }
 
-// What each tick of the pilot's trip had. `earned` is the cheer by the ticket's words alone.
+// What each tick of the pilot's trip had. `earned` is the cheer that would be up if no sign ever
+// took its place: the run's length, for 50 ticks from its third skim and from each later one.
 data Sample { traveled: Int, speed: Int, earned: Int?, shown: Int? }
 
 fn sample_trip(edit player: Player) -> List<Sample> {

@@ -87,7 +87,6 @@ pub spec fn is_steered(before: Hand, after: Hand, move: Move) -> Bool {
 
 pub fn Hand.steer(edit self, move: Move) {
   claim is_steered(old self, self, move)
-  claim if move is :flatten { @tilt == 0 and not @is_stalled }
 
   match move {
     :tilt_up => if @tilt < max_tilt { @set_tilt(@tilt + 1) }

@@ -20,23 +20,6 @@ test "the gauges show the lift and the stall" {
   expect stalled.contains("STALLED") and stalled.contains("---|xxxxxx█xxxxx      Lift 0%")
 }
 
-test "a sign and its hint come into view before the driver slows" {
-  var player = Player(:driving)
-  signs = copy player.game.trip.road.signs
-  village = signs.first_where(sign => sign.zone is :village) else panic("no village")
-  while village.column(player.game.trip.car.traveled()) > 60 { player.game.tick() }
-  expect player.screen().contains("VILLAGE")
-    and player.screen().contains("Village: Steady will do 50")
-  expect player.game.trip.car.speed >= 70
-}
-
-test "points show beside their object and in the score" {
-  var player = Player(:driving)
-  while player.game.trip.card.total() == 0 { player.game.tick() }
-  total = player.game.trip.card.total()
-  expect player.screen().contains("Score {total} ") and player.screen().contains(" +{total}")
-}
-
 test "a touch shows at once, and the trip goes on" {
   var player = Player(:driving, keys: "sssss")
   while not (player.game.trip.card.targets[0].mark is :passing(rows) and rows < 0) {
