@@ -50,6 +50,7 @@
   the tilt, up to 27°, whose lift is nearest to 100%.
 
 ## The hand and the score
+- The airspeed is the car's speed, plus the gust at the wrist if that's in a wake.
 - The wrist turns from -9° to 36°, and stops 12 rows up. Raised fingers can go behind the top of
   the window.
 - A hand with no lift ends up falling 4 rows a second. The top and the bottom of its range stop it
@@ -81,7 +82,9 @@
   the keys for flying everywhere else.
 - A wider terminal shows more of the road ahead. There, a truck may pass in front of a sign that's
   still beyond the first 80 columns.
-- Space, Enter and P all set off from the title, and drive on from a pause.
+- With only 16 colors, no writing, wake or outline is the color of what's behind it.
+- Space, Enter and P all set off from the title, and drive on from a pause. Only P and the causes in
+  rule 10 pause a trip.
 - D goes from Steady to Leadfoot, Relay, Dawdler and round again, and both cards name the choice. On
   the title, the top line and the gauges show how that trip will start. At home only the card's line
   changes.
