@@ -1,5 +1,5 @@
 // A terminal on a link of any speed, for the tests. It has a buffer, as a real one does, and takes
-// output from that only while a test is in `read_for`. So it has stopped whenever a test isn't.
+// output from that only while a test is in `read_for`. At any other time it has stopped.
 import sim
 import system { FakeEnv }
 import tasks
