@@ -88,8 +88,8 @@ That the airspeed is from 0 to 200 km/h, and that no number overflows, is checke
 ## What's only tested
 `stet test --scripts` checks the rest on chosen and generated cases.
 - Nothing is proved of what's painted, or of which key does what. Tests press the keys and read the
-  screen, and one keeps the score of five whole trips from the screen alone. So it's only tested that
-  a gap is the rows that you'd count, and that a cheer starts as its skim is scored.
+  screen, and one keeps the score of five whole trips from the screen alone. So it's only tested
+  that a gap is the rows that you'd count, and that a cheer starts as its skim is scored.
 - Tests drive all 48 layouts of signs and trucks with every choice of driver. They check that each
   sign's advice gets its second and comes true, and that the car gets home past the last object.
 - Tests check that the game notices Ctrl-Z, a shrink or a freeze, that it keeps to 25 steps a second
